@@ -1,0 +1,25 @@
+# Notes
+
+## Open questions about the spec
+- **Which number is published, when several cutoffs admit the same people?** The lowest: one point
+  above the best score that the program turned away, or 0 if it turned nobody away. That number
+  exists even for a program that ends up empty. The lowest admitted score is reported beside it.
+- **What if an applicant chose a program that weights an exam they have no result for?** The whole
+  round is refused, with the names. Counting the exam as 0 or dropping the choice would let a lost
+  result or a misspelled exam cost someone a place unnoticed.
+- **Is the tie policy set for each program?** No. One policy applies to the whole round.
+- **Can a whole number be negative?** No. Results, weights and capacities start at 0.
+
+## Rules that must always hold
+1. If someone with my score clears a program's cutoff, so do I.
+2. I'm placed in my highest choice whose cutoff I meet, and unplaced only if I meet none.
+3. A program never takes more people than it has places, except for one final tied group under the
+   admit policy, and then only if a place was still free for that group.
+4. No cutoff is higher than it has to be, so I'm never turned away needlessly.
+5. My score is exactly the sum of each weight times my result. It's never rounded or wrapped.
+6. The comparison names exactly those who get a better choice when ties are admitted, and nobody
+   gets a worse one.
+
+## Other rules
+- A place that's left empty by a rejected tie isn't offered to anyone with a lower score.
+- A program with no places admits nobody, under either policy.
