@@ -1,0 +1,45 @@
+// An admission round as plain numbers, and the rule that places an applicant under given cutoffs.
+// Programs and applicants are known here by their positions.
+import ./scores { Score, Whole }
+
+// One of an applicant's choices, with their score by that program's weights.
+pub data Application { program: Size, score: Score }
+
+// `choices` has a list for each applicant, with their favorite first.
+pub data Market { capacities: List<Whole>, choices: List<List<Application>> }
+  where every ranked in choices {
+    every choice in ranked { choice.program < capacities.size }
+  }
+
+pub spec fn meets_cutoff(choice: Application, cutoffs: [Whole]) -> Bool {
+  choice.program < cutoffs.size and choice.score >= cutoffs[choice.program]
+}
+
+// The choice that an applicant gets under these cutoffs.
+pub spec fn seat(choices: [Application], cutoffs: [Whole]) -> Application? {
+  choices[try choices.find_where(choice => meets_cutoff(choice, cutoffs))]
+}
+
+// Returns the position of the applicant's highest choice whose cutoff they meet.
+pub fn placement(choices: [Application], cutoffs: [Whole]) -> Size? {
+  // **Highest choice.** They meet the cutoff where they're placed, and miss every one above it.
+  claim if result is some(rank) { rank < choices.size and meets_cutoff(choices[rank], cutoffs) }
+  claim every rank in 0..(result else choices.size) { not meets_cutoff(choices[rank], cutoffs) }
+
+  choices.find_where(choice => choice.score >= cutoffs[choice.program])
+}
+
+// **Ties stay together.** If one of two applicants with equal scores is placed at a program, the
+// other is placed there too, or at a choice that they ranked higher.
+pub proof fn ties_stay_together(
+  one: [Application],
+  other: [Application],
+  cutoffs: [Whole],
+  rank: Size,
+) {
+  require rank < other.size
+
+  claim if placement(one, cutoffs) returns some(placed) and one[placed] == other[rank] {
+    if placement(other, cutoffs) returns outcome { outcome is some(got) and got <= rank }
+  }
+}

@@ -1,0 +1,14 @@
+const choices: List<Application> = [
+  Application { program: 2, score: 70 },
+  Application { program: 0, score: 50 },
+]
+
+test "an applicant gets their highest choice whose cutoff they meet" {
+  expect placement(choices, [0, 0, 70]) == 0
+  expect placement(choices, [50, 0, 71]) == 1
+}
+
+test "an applicant is never placed at a program that they didn't choose" {
+  expect placement(choices, [51, 0, 71]) is none
+  expect placement([], [0, 0, 0]) is none
+}

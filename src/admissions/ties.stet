@@ -1,0 +1,70 @@
+// The two tie policies, and what each allows a program to admit.
+import ./market { Application, Market, seat }
+import ./scores { Whole }
+
+// What happens to a group of equal scores that only partly fits.
+pub type Policy =
+  | reject  // reject the whole group, even if that leaves places empty
+  | admit   // admit the whole group, even if that exceeds the capacity
+
+// Whether a program can take a tied group, after the applicants who scored higher.
+pub fn has_room(policy: Policy, capacity: Whole, ahead: Size, tied: Size) -> Bool {
+  match policy {
+    :reject => ahead + tied <= capacity
+    :admit => ahead < capacity
+  }
+}
+
+// The rest of this file states the rule for a whole round, in terms that claims can use. In a list
+// of seats, each applicant has the choice that they got, or none.
+
+pub spec fn seats_under(market: Market, cutoffs: [Whole]) -> [Application?] {
+  market.choices.map(choices => seat(choices, cutoffs))
+}
+
+pub spec fn admitted(seats: [Application?], program: Int) -> Int {
+  seats.count(held => held is some(choice) and choice.program == program)
+}
+
+pub spec fn admitted_above(seats: [Application?], program: Int, score: Int) -> Int {
+  seats.count(held => held is some(choice) and choice.program == program and choice.score > score)
+}
+
+// Under `reject`, a program never has more people than places. Under `admit`, nobody gets in if
+// those with higher scores have already filled it, so only its last tied group can overflow.
+pub spec fn is_within_capacity(
+  seats: [Application?],
+  policy: Policy,
+  program: Int,
+  capacity: Int,
+) -> Bool {
+  match policy {
+    :reject => admitted(seats, program) <= capacity
+    :admit => every held in seats {
+      if held is some(choice) and choice.program == program {
+        admitted_above(seats, program, choice.score) < capacity
+      }
+    }
+  }
+}
+
+// Whether these cutoffs keep every program within what the policy allows.
+pub spec fn is_feasible(market: Market, policy: Policy, cutoffs: [Whole]) -> Bool {
+  cutoffs.size == market.capacities.size and every program, capacity in market.capacities {
+    is_within_capacity(seats_under(market, cutoffs), policy, program, capacity)
+  }
+}
+
+test "a tie that fits is taken under both policies" {
+  expect has_room(each(Policy.all), 3, ahead: 1, tied: 2)
+}
+
+test "the policies differ on a tie that only partly fits" {
+  expect not has_room(:reject, 3, ahead: 2, tied: 2)
+  expect has_room(:admit, 3, ahead: 2, tied: 2)
+}
+
+test "a program that's already full takes nobody" {
+  capacity = each(0, 3)
+  expect not has_room(each(Policy.all), capacity, ahead: capacity, tied: 1)
+}
