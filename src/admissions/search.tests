@@ -1,0 +1,116 @@
+import random
+import ./market { Application }
+
+// Each choice is written as (program, score).
+fn market_of(capacities: List<Whole>, lists: List<List<(Size, Score)>>) -> Market {
+  choices = lists.map(list => list.map(((program, score)) => Application { program, score }))
+  Market { capacities, choices }
+}
+
+fn one_program(capacity: Whole, scores: [Score]) -> Market {
+  market_of([capacity], scores.map(score => [(0, score)]))
+}
+
+test "a program with room for everyone keeps a cutoff of 0" {
+  expect lowest_cutoffs(one_program(3, [70, 70, 90]), each(Policy.all)) == [0]
+  expect lowest_cutoffs(one_program(3, []), each(Policy.all)) == [0]
+}
+
+test "a tie that overflows is rejected or admitted as a whole" {
+  market = one_program(2, [70, 90, 50, 70])
+  expect lowest_cutoffs(market, :reject) == [71]
+  expect lowest_cutoffs(market, :admit) == [51]
+}
+
+test "a tie isn't admitted once higher scores have filled the program" {
+  expect lowest_cutoffs(one_program(2, [70, 90, 80, 70]), each(Policy.all)) == [71]
+}
+
+test "a program with no places admits nobody" {
+  expect lowest_cutoffs(one_program(0, [0, 5, 5]), each(Policy.all)) == [6]
+}
+
+test "a cutoff can rise above the highest possible score" {
+  top = scores.max_score
+  expect lowest_cutoffs(one_program(1, [top, top]), :reject) == [Int.max_value()]
+}
+
+test "a rejected group pushes others out of its next choice" {
+  market = market_of([1, 2], [[(0, 9), (1, 8)], [(0, 9), (1, 7)], [(1, 6)]])
+  expect lowest_cutoffs(market, :reject) == [10, 7]
+  expect lowest_cutoffs(market, :admit) == [0, 0]
+}
+
+test "of two stable outcomes, the applicants get the one that they prefer" {
+  // Cutoffs of [2, 2] would fill both programs too, with each applicant in their second choice.
+  market = market_of([1, 1], [[(0, 1), (1, 2)], [(1, 1), (0, 2)]])
+  expect lowest_cutoffs(market, each(Policy.all)) == [0, 0]
+}
+
+// The models below follow the spec's words, and call nothing of the library's.
+
+// The scores of everyone whose highest choice with a cutoff that they meet is this program.
+fn model_intake(market: Market, cutoffs: [Whole], program: Int) -> List<Score> {
+  market.choices
+    .filter_map(list => list.first_where(choice => choice.score >= cutoffs[choice.program]))
+    .filter(choice => choice.program == program)
+    .map(choice => choice.score)
+}
+
+fn model_overflows(intake: [Score], policy: Policy, capacity: Int) -> Bool {
+  if intake.size <= capacity { return false }
+  policy is :reject or intake.count(score => score != intake.min()) >= capacity
+}
+
+type Small = Int where 0 <= it <= 3
+type OneOfThree = Int where 0 <= it <= 2
+
+test "the cutoffs are the lowest of all that fit, in a small world" (
+  capacities: [Small; 3],
+  lists: List<List<(OneOfThree, Small)>>,
+  policy: Policy,
+) {
+  market = market_of(
+    capacities.map(capacity => capacity),
+    lists.map(list => list.map(((program, score)) => (program, score))),
+  )
+  found = lowest_cutoffs(market, policy)
+  var is_among_those_that_fit = false
+  for n in 0..125 {
+    cutoffs: List<Whole> = [n % 5, n / 5 % 5, n / 25]
+    if [0, 1, 2].any(
+      p => model_overflows(model_intake(market, cutoffs, p), policy, capacities[p])
+    ) {
+      continue
+    }
+
+    expect [0, 1, 2].all(program => found[program] <= cutoffs[program])
+    if cutoffs == found { is_among_those_that_fit = true }
+  }
+
+  expect is_among_those_that_fit
+}
+
+// Raises each overflowing program's cutoff by one point at a time.
+fn model_cutoffs(market: Market, policy: Policy) -> List<Whole> {
+  var cutoffs: List<Whole> = List.filled(market.capacities.size, 0)
+  loop {
+    before = copy cutoffs
+    for program, capacity in market.capacities {
+      intake = model_intake(market, before, program)
+      if model_overflows(intake, policy, capacity) { cutoffs[program] += 1 }
+    }
+
+    if cutoffs == before { return cutoffs }
+  }
+}
+
+test "a crowded round matches a model that raises cutoffs point by point" {
+  var rng = random.new(each(0..40))
+  capacities: List<Whole> = List.filled_by(8, _ => rng.below(15))
+  lists: List<List<(Size, Score)>> =
+    List.filled_by(120, _ => List.filled_by(rng.below(6), _ => (rng.below(8), rng.below(25))))
+  market = market_of(capacities, lists)
+  policy = each(Policy.all)
+  expect lowest_cutoffs(market, policy) == model_cutoffs(market, policy)
+}
