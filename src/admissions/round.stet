@@ -1,0 +1,119 @@
+// A round of admissions as a caller describes it, checked and scored.
+import ./market { Application, Market }
+import ./scores { ByExam, Whole, exact_score, weighted_score }
+
+pub data Program { id: Text, capacity: Whole, weights: ByExam }
+
+// `choices` has the ids of programs, with the favorite first.
+pub data Applicant { id: Text, results: ByExam, choices: List<Text> }
+
+// Why a round was refused. Any guess at what was meant could cost someone a place.
+pub type Problem =
+  | repeated_program(program: Text)
+  | repeated_applicant(applicant: Text)
+  | unknown_program(applicant: Text, program: Text)
+  | repeated_choice(applicant: Text, program: Text)
+  | missing_result(applicant: Text, program: Text, exam: Text)
+  | score_too_large(applicant: Text, program: Text)
+
+pub Problem is Shown {
+  fn text(self) -> Text {
+    match self {
+      :repeated_program(program) => "program \"{program}\" is listed twice"
+      :repeated_applicant(applicant) => "applicant \"{applicant}\" is listed twice"
+      :unknown_program(applicant, program) =>
+        "applicant \"{applicant}\" chose \"{program}\", which isn't a program"
+      :repeated_choice(applicant, program) => "applicant \"{applicant}\" chose \"{program}\" twice"
+      :missing_result(applicant, program, exam) =>
+        "applicant \"{applicant}\" chose \"{program}\", but has no result for \"{exam}\""
+      :score_too_large(applicant, program) =>
+        "the score of applicant \"{applicant}\" at \"{program}\" is above {scores.max_score}"
+    }
+  }
+}
+
+pub type Round {
+  pub readonly programs: List<Program>,
+  pub readonly applicants: List<Applicant>,
+  pub readonly market: Market,
+}
+  // **The round as given.** The numbers that the search uses are the caller's capacities and
+  // choices, in the caller's order, with exact scores.
+  claim @market.capacities == @programs.map(program => program.capacity)
+  claim @market.choices.size == @applicants.size
+  claim every at, applicant in @applicants {
+    are_choices_of(applicant, @programs, @market.choices[at])
+  }
+
+pub spec fn are_choices_of(
+  applicant: Applicant,
+  programs: [Program],
+  choices: [Application],
+) -> Bool {
+  choices.size == applicant.choices.size and every rank, choice in choices {
+    choice.program < programs.size
+      and programs[choice.program].id == applicant.choices[rank]
+      and choice.score == exact_score(programs[choice.program].weights, applicant.results)
+  }
+}
+
+// Checks a round and scores every choice. It fails with the first problem that it finds.
+pub fn Round.new(take programs: List<Program>, take applicants: List<Applicant>) -> Round
+    fails Problem {
+  claim if succeeds {
+    identical(result.programs, old programs) and identical(result.applicants, old applicants)
+  }
+
+  positions = positions_by_id(programs)
+  var seen = Set<Text>(), choices = List<List<Application>>()
+  for at, applicant in applicants {
+    invariant choices.size == at
+    invariant every done in 0..at { are_choices_of(applicants[done], programs, choices[done]) }
+
+    if not seen.add(applicant.id) { fail :repeated_applicant(applicant.id) }
+    choices.push(scored_choices(applicant, programs, positions))
+  }
+
+  market = Market { capacities: programs.map(program => program.capacity), choices }
+  Round { programs, applicants, market }
+}
+
+spec fn is_index_of(programs: [Program], positions: Map<Text, Size>) -> Bool {
+  every id, at in positions { at < programs.size and programs[at].id == id }
+}
+
+fn positions_by_id(programs: [Program]) -> Map<Text, Size> fails Problem {
+  claim if succeeds { is_index_of(programs, result) }
+
+  var positions = Map<Text, Size>()
+  for at, program in programs {
+    if positions.put(program.id, at) is not none { fail :repeated_program(program.id) }
+  }
+
+  positions
+}
+
+fn scored_choices(
+  applicant: Applicant,
+  programs: [Program],
+  positions: Map<Text, Size>,
+) -> List<Application> fails Problem {
+  proved require is_index_of(programs, positions)
+  claim if succeeds { are_choices_of(applicant, programs, result) }
+
+  var chosen = Set<Size>(), choices = List<Application>()
+  for id in applicant.choices {
+    program = positions.get(id) else fail :unknown_program(applicant.id, id)
+    if not chosen.add(program) { fail :repeated_choice(applicant.id, id) }
+    score = weighted_score(programs[program].weights, applicant.results) catch problem {
+      match problem {
+        :missing_result(exam) => fail :missing_result(applicant.id, id, exam)
+        :too_large => fail :score_too_large(applicant.id, id)
+      }
+    }
+
+    choices.push(Application { program, score })
+  }
+
+  choices
+}

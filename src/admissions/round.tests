@@ -1,0 +1,41 @@
+import ./samples { applicant, program }
+
+const programs: List<Program> = [program("physics", 2, 3, 1), program("law", 5, 0, 2)]
+
+test "each choice is scored by its own program's weights" {
+  round = Round(programs, [applicant("ann", 80, 50, ["law", "physics"]), applicant("bo", 1, 1, [])])
+  expect round.market.capacities == [2, 5]
+  expect round.market.choices[0]
+    == [Application { program: 1, score: 100 }, Application { program: 0, score: 290 }]
+  expect round.market.choices[1].is_empty()
+}
+
+test "an id can only be used once" {
+  ann = applicant("ann", 80, 50, ["law"])
+  expect Round(programs + [program("law", 1, 1, 1)], []) fails :repeated_program("law")
+  expect Round(programs, [ann, ann]) fails :repeated_applicant("ann")
+}
+
+test "a choice has to name a program, and only once" {
+  expect Round(programs, [applicant("ann", 1, 1, ["Law"])]) fails :unknown_program("ann", "Law")
+  expect Round(programs, [
+    applicant("ann", 1, 1, ["law", "physics", "law"]),
+  ]) fails :repeated_choice("ann", "law")
+}
+
+test "a missing result only matters at a chosen program that weights it" {
+  ann = Applicant { id: "ann", results: Map.of_pairs([("essay", 50)]), choices: ["law"] }
+  expect Round(programs, [ann]).market.choices[0][0].score == 100
+  expect Round(programs, [Applicant { ..ann, choices: ["law", "physics"] }]) fails :missing_result(
+    "ann",
+    "physics",
+    "math",
+  )
+}
+
+test "a score that doesn't fit is refused" {
+  expect Round(programs, [applicant("ann", 1 << 62, 0, ["physics"])]) fails :score_too_large(
+    "ann",
+    "physics",
+  )
+}
