@@ -1,0 +1,64 @@
+import random
+import ./samples { applicant, program, tied_round }
+
+test "rejecting a tie leaves a place empty, and it isn't offered to a lower score" {
+  outcome = place(tied_round(), :reject)
+  expect outcome.placements.map(placed => placed.offer) == [
+    Offer { program: "physics", choice: 1, score: 330 },
+    none,
+    Offer { program: "law", choice: 2, score: 220 },
+    none,
+  ]
+  expect outcome.programs[0] == Intake {
+    program: "physics",
+    capacity: 2,
+    cutoff: 261,
+    lowest_admitted: 330,
+    admitted: 1,
+    empty_places: 1,
+    over_capacity: 0,
+  }
+}
+
+test "admitting a tie exceeds the capacity" {
+  outcome = place(tied_round(), :admit)
+  expect outcome.placements.all(placed => placed.offer?.choice == 1)
+  expect outcome.programs[0] == Intake {
+    program: "physics",
+    capacity: 2,
+    cutoff: 0,
+    lowest_admitted: 260,
+    admitted: 3,
+    empty_places: 0,
+    over_capacity: 1,
+  }
+}
+
+test "a program that rejects its only group still publishes a cutoff" {
+  twins = [applicant("ann", 5, 5, ["law"]), applicant("bo", 5, 5, ["law"])]
+  law = place(Round([program("law", 1, 1, 1)], twins), :reject).programs[0]
+  expect law.cutoff == 11 and law.admitted == 0 and law.lowest_admitted is none
+}
+
+test "an empty round has an empty outcome" {
+  ties = each(Policy.all)
+  expect place(Round([], []), ties) == Outcome { ties, programs: [], placements: [] }
+}
+
+test "the order of the programs and applicants changes nothing for anyone" {
+  var rng = random.new(each(0..20))
+  var ids: List<Text> = ["a", "b", "c", "d"]
+  var programs = ids.map(id => program(id, rng.below(9), rng.below(3), rng.below(3)))
+  var applicants = List.filled_by(40, n => {
+    rng.shuffle(edit ids)
+    applicant("{n}", rng.below(6), rng.below(6), copy ids[..rng.below(5)])
+  })
+
+  ties = each(Policy.all)
+  given = place(Round(programs, applicants), ties)
+  rng.shuffle(edit programs)
+  rng.shuffle(edit applicants)
+  shuffled = place(Round(programs, applicants), ties)
+  expect given.programs.all(intake => shuffled.programs.has(intake))
+  expect given.placements.all(placed => shuffled.placements.has(placed))
+}
