@@ -24,7 +24,9 @@ pub data Intake {
 // Both lists are in the order of the round's own.
 pub data Outcome { ties: Policy, programs: List<Intake>, placements: List<Placement> }
 
-pub Outcome is Json { writes_null = true }
+pub Outcome is Json
+pub Placement is Json { writes_null = true }
+pub Intake is Json { writes_null = true }
 
 pub fn place(round: Round, ties: Policy) -> Outcome {
   cutoffs = lowest_cutoffs(round.market, ties)

@@ -1,11 +1,12 @@
 // A round of admissions as a caller describes it, checked and scored.
+import json { Json }
 import ./market { Application, Market }
 import ./scores { ByExam, Whole, exact_score, weighted_score }
 
-pub data Program { id: Text, capacity: Whole, weights: ByExam }
+pub data Program is Json { id: Text, capacity: Whole, weights: ByExam }
 
 // `choices` has the ids of programs, with the favorite first.
-pub data Applicant { id: Text, results: ByExam, choices: List<Text> }
+pub data Applicant is Json { id: Text, results: ByExam, choices: List<Text> }
 
 // Why a round was refused. Any guess at what was meant could cost someone a place.
 pub type Problem =
