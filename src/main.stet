@@ -1,10 +1,12 @@
 // cutoffs place FILE --ties reject|admit
+// cutoffs compare FILE
 //
 // Reads a round of admissions as JSON, passes it to the library, and prints the answer as JSON.
 import cli
 import io
 import json { Json }
 import system
+import ./admissions/comparison { compare }
 import ./admissions/outcome { place }
 import ./admissions/round { Applicant, Program, Round }
 import ./admissions/ties { Policy }
@@ -12,6 +14,7 @@ import ./admissions/ties { Policy }
 // Finds admission cutoffs that never separate applicants with equal scores.
 type Command =
   | place(file: cli.FileOrDash, PlaceOptions)  // print the cutoffs and placements
+  | compare(file: cli.FileOrDash)              // print who gains if ties are admitted
 
 data PlaceOptions {
   ties: Policy,  // what to do with a tied group that only partly fits
@@ -31,6 +34,7 @@ fn read_round(file: cli.FileOrDash) -> Round {
 fn answer(command: Command) -> Text {
   match command {
     :place(file, options) => json.encode(place(read_round(file), options.ties))
+    :compare(file) => json.encode(compare(read_round(file)))
   }
 }
 

@@ -32,6 +32,29 @@ test "place prints the cutoffs and placements" with scenarios {
   })
 }
 
+test "compare prints who gains, and the programs under both policies" with scenarios {
+  expected = printed(`
+    {"gains": [
+        {"applicant": "bo", "if_rejected": null,
+         "if_admitted": {"program": "physics", "choice": 1, "score": 260}},
+        {"applicant": "cy", "if_rejected": {"program": "law", "choice": 2, "score": 220},
+         "if_admitted": {"program": "physics", "choice": 1, "score": 260}},
+        {"applicant": "di", "if_rejected": null,
+         "if_admitted": {"program": "law", "choice": 1, "score": 190}}],
+      "programs_if_rejected": [
+        {"program": "physics", "capacity": 2, "cutoff": 261, "lowest_admitted": 330,
+         "admitted": 1, "empty_places": 1, "over_capacity": 0},
+        {"program": "law", "capacity": 1, "cutoff": 191, "lowest_admitted": 220,
+         "admitted": 1, "empty_places": 0, "over_capacity": 0}],
+      "programs_if_admitted": [
+        {"program": "physics", "capacity": 2, "cutoff": 0, "lowest_admitted": 260,
+         "admitted": 3, "empty_places": 0, "over_capacity": 1},
+        {"program": "law", "capacity": 1, "cutoff": 0, "lowest_admitted": 190,
+         "admitted": 1, "empty_places": 0, "over_capacity": 0}]}
+    `)
+  with_tool(() => { expect run_command("compare round.json") == expected })
+}
+
 // Each row changes the example in one way.
 table Mistake     | right: Str    | wrong: Str            | message: Str {
   fraction        | "90"          | "90.5"                | "must be a whole number"
@@ -49,8 +72,9 @@ table Mistake     | right: Str    | wrong: Str            | message: Str {
 
 test "a round with a mistake is refused, and nothing is published" with scenarios {
   mistake = each(Mistake.all)
+  arguments = each("place - --ties admit", "compare -")
   with_tool(() => {
-    run = run_command("place - --ties admit", input: example.replace(mistake.right, mistake.wrong))
+    run = run_command(arguments, input: example.replace(mistake.right, mistake.wrong))
     expect run.exit_code == 1 and run.stdout == ""
     expect run.stderr.contains(mistake.message)
   })

@@ -1,5 +1,5 @@
 import random
-import ./samples { applicant, program, tied_round }
+import ./samples { applicant, crowded_round, program, tied_round }
 
 test "rejecting a tie leaves a place empty, and it isn't offered to a lower score" {
   outcome = place(tied_round(), :reject)
@@ -47,15 +47,10 @@ test "an empty round has an empty outcome" {
 
 test "the order of the programs and applicants changes nothing for anyone" {
   var rng = random.new(each(0..20))
-  var ids: List<Text> = ["a", "b", "c", "d"]
-  var programs = ids.map(id => program(id, rng.below(9), rng.below(3), rng.below(3)))
-  var applicants = List.filled_by(40, n => {
-    rng.shuffle(edit ids)
-    applicant("{n}", rng.below(6), rng.below(6), copy ids[..rng.below(5)])
-  })
-
+  round = crowded_round(edit rng)
+  var programs = copy round.programs, applicants = copy round.applicants
   ties = each(Policy.all)
-  given = place(Round(programs, applicants), ties)
+  given = place(round, ties)
   rng.shuffle(edit programs)
   rng.shuffle(edit applicants)
   shuffled = place(Round(programs, applicants), ties)

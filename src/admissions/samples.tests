@@ -1,4 +1,5 @@
 // Short ways to write a round that has two exams, for the library's tests.
+import random
 import ./round { Applicant, Program, Round }
 import ./scores { Whole }
 
@@ -22,4 +23,16 @@ pub fn tied_round() -> Round {
       applicant("di", 50, 70, ["law", "physics"]),
     ],
   )
+}
+
+// Forty applicants for four small programs, with so few possible scores that ties are common.
+pub fn crowded_round(edit rng: random.Rng) -> Round {
+  var ids: List<Text> = ["a", "b", "c", "d"]
+  programs = ids.map(id => program(id, rng.below(9), rng.below(3), rng.below(3)))
+  applicants = List.filled_by(40, n => {
+    rng.shuffle(edit ids)
+    applicant("{n}", rng.below(6), rng.below(6), copy ids[..rng.below(5)])
+  })
+
+  Round(programs, applicants)
 }
