@@ -4,63 +4,133 @@
 // they meet, and that program holds them. If it then has no room for its last tied group, its
 // cutoff rises just above their score, and they all wait again. Cutoffs never fall, so nobody tries
 // a choice twice, and the time is close to linear in the total number of choices.
-import ./market { Market }
+part proofs/search
+
+import ./market { Application, Market, meets_cutoff, seat }
 import ./pool { Pool }
 import ./scores { Score, Whole }
-import ./ties { Policy, has_room }
+import ./ties {
+  Policy, admitted, admitted_above, has_room, is_feasible, is_within_capacity, seats_under,
+}
 
 type Search {
   cutoffs: List<Whole>,  // for each program
-  pools: List<Pool>,     // for each program
-  ranks: List<Size>,     // for each applicant, how many of their choices they've given up on
-  waiting: List<Size>,   // the applicants who have to look for a place
+  pools: List<Pool>,  // for each program
+  ranks: List<Size>,  // for each applicant, how many of their choices they've given up on
+  waiting: List<Size>,  // the applicants who have to look for a place
+  seats: ProofOnly<List<Application?>>,  // for each applicant, the choice that's holding them
 }
 
 // Returns a cutoff for each program.
 pub fn lowest_cutoffs(market: Market, policy: Policy) -> List<Whole> {
+  // **Capacity.** Only a final tie ever overflows a program, and only under `admit`.
+  claim is_feasible(market, policy, result)
+
   var search = Search.new(market)
   while search.waiting.pop() is some(applicant) {
+    invariant search.is_sound(market, search.waiting)
+    invariant every at, pool in search.pools { is_settled(pool, policy, market.capacities[at]) }
+
     program = search.apply(market, applicant) else continue
     search.make_room(market, policy, program)
+  }
+
+  prove every at, choices in market.choices { search.seats[at] == seat(choices, search.cutoffs) }
+  prove search.seats == seats_under(market, search.cutoffs)
+  prove every at, capacity in market.capacities {
+    is_within_capacity(search.seats, policy, at, capacity)
+  } by {
+    settled_is_within_capacity(search.pools[at], search.seats, policy, at, capacity)
   }
 
   search.cutoffs
 }
 
 fn Search.new(market: Market) -> Search {
-  Search {
+  claim result.is_sound(market, result.waiting)
+  claim every pool in result.pools { pool.last_tie() is none }
+
+  search = Search {
     cutoffs: List.filled(market.capacities.size, 0),
     pools: List.filled(market.capacities.size, Pool.new()),
     ranks: List.filled(market.choices.size, 0),
     waiting: List.filled_by(market.choices.size, applicant => applicant),
+    seats: proof_only(market.choices.map(_ => none)),
   }
+
+  prove every at, pool in search.pools { mirrors(pool, search.seats, at) } by {
+    empty_pool_mirrors(pool, search.seats, at)
+  }
+
+  search
 }
 
 // Moves an applicant down to the first cutoff that they meet, and returns that program.
 fn Search.apply(edit self, market: Market, applicant: Size) -> Size? {
+  proved require @is_sound(market, @waiting + [applicant])
+  claim @is_sound(market, @waiting)
+  claim @cutoffs == old @cutoffs and @waiting == old @waiting
+  claim if result is some(program) { program < @pools.size }
+  claim every at, pool in @pools { result == at or identical(pool, (old @pools)[at]) }
+
   choices = market.choices[applicant]
   for rank in @ranks[applicant]..choices.size {
+    invariant identical(self, old self)
+    invariant every higher in 0..rank { not meets_cutoff(choices[higher], @cutoffs) }
+
     choice = choices[rank]
     if choice.score >= @cutoffs[choice.program] {
       @ranks[applicant] = rank
       @pools[choice.program].add(applicant, choice.score)
+      @seats = proof_only(@seats.with_item_at(applicant, choice))
+      prove every at, pool in @pools { mirrors(pool, @seats, at) } by {
+        joining_keeps_mirror((old @pools)[at], pool, old @seats, at, applicant, choice)
+      }
+
       return choice.program
     }
   }
 
+  @ranks[applicant] = choices.size
   none
 }
 
 // Turns away a program's lowest tied groups until it has room for the last one.
 fn Search.make_room(edit self, market: Market, policy: Policy, program: Size) {
+  proved require @is_sound(market, @waiting) and program < @pools.size
+  claim @is_sound(market, @waiting)
+  claim is_settled(@pools[program], policy, market.capacities[program])
+  claim every at, pool in @pools { at == program or identical(pool, (old @pools)[at]) }
+
   while @pools[program].last_tie() is some(tie) {
+    invariant @is_sound(market, @waiting)
+    invariant every at, pool in @pools { at == program or identical(pool, (old @pools)[at]) }
+
     ahead = @pools[program].size - tie.size
     if has_room(policy, market.capacities[program], ahead, tie.size) { return }
-    @turn_away(program, tie.score)
+    @turn_away(market, program, tie.score)
   }
 }
 
-fn Search.turn_away(edit self, program: Size, score: Score) {
+fn Search.turn_away(edit self, market: Market, program: Size, score: Score) {
+  proved require @is_sound(market, @waiting) and program < @pools.size
+  proved require @pools[program].last_tie() is some(tie) and tie.score == score
+  claim @is_sound(market, @waiting)
+  claim @cutoffs == (old @cutoffs).with_item_at(program, score + 1)
+    and old @cutoffs[program] <= score
+  claim every at, pool in @pools { at == program or identical(pool, (old @pools)[at]) }
+
+  spec group = @pools[program].group(score)
+  proof last_tie_is_lowest(@pools[program], @seats, program)
+  prove @cutoffs[program] <= score
   @cutoffs[program] = score + 1
   @waiting.append(@pools[program].remove_group(score))
+  @seats = proof_only(without_tie(@seats, program, score))
+  prove every at, pool in @pools { mirrors(pool, @seats, at) } by {
+    leaving_keeps_mirror((old @pools)[at], pool, old @seats, at, program, score)
+  }
+
+  prove every at, held in old @seats {
+    @waiting.count_of(at) == (old @waiting).count_of(at) + Int(is_held(held, program, score))
+  }
 }

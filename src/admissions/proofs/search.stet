@@ -1,0 +1,172 @@
+// What stays true as the search runs, and why. None of this is built.
+part of search
+
+spec fn is_held(held: Application?, program: Int, score: Int) -> Bool {
+  held is some(choice) and choice.program == program and choice.score == score
+}
+
+spec fn tied_at(seats: [Application?], program: Int, score: Int) -> Int {
+  seats.count(held => is_held(held, program, score))
+}
+
+spec fn without_tie(seats: [Application?], program: Int, score: Int) -> [Application?] {
+  seats.map(held => if is_held(held, program, score) { none } else { held })
+}
+
+// A program's pool has each applicant that it holds just once, under their score.
+spec fn mirrors(pool: Pool, seats: [Application?], program: Int) -> Bool {
+  opaque
+  pool.size == admitted(seats, program)
+    and (every score: Score { pool.group(score).size == tied_at(seats, program, score) })
+    and every score: Score {
+      every applicant: Size {
+        pool.group(score).count_of(applicant)
+          == Int(applicant < seats.size and is_held(seats[applicant], program, score))
+      }
+    }
+}
+
+// An applicant misses every choice above their rank, and is held at that rank unless they're
+// waiting. Past the end of their list, they hold nothing.
+spec fn is_on_track(
+  choices: [Application],
+  cutoffs: [Whole],
+  rank: Int,
+  held: Application?,
+  times_waiting: Int,
+) -> Bool {
+  0 <= rank <= choices.size
+    and (every higher in 0..rank { not meets_cutoff(choices[higher], cutoffs) })
+    and if held is some(choice) {
+      times_waiting == 0
+        and rank < choices.size
+        and choice == choices[rank]
+        and meets_cutoff(choice, cutoffs)
+    } else {
+      times_waiting == 1 or times_waiting == 0 and rank == choices.size
+    }
+}
+
+spec fn Search.is_sound(self, market: Market, waiting: [Size]) -> Bool {
+  @cutoffs.size == market.capacities.size
+    and @pools.size == market.capacities.size
+    and @ranks.size == market.choices.size
+    and @seats.size == market.choices.size
+    and (every applicant in waiting { applicant < market.choices.size })
+    and (every program, pool in @pools { mirrors(pool, @seats, program) })
+    and every applicant, choices in market.choices {
+      is_on_track(
+        choices,
+        @cutoffs,
+        @ranks[applicant],
+        @seats[applicant],
+        waiting.count_of(applicant),
+      )
+    }
+}
+
+// Whether a program has room for the last tied group in its pool.
+spec fn is_settled(pool: Pool, policy: Policy, capacity: Whole) -> Bool {
+  if pool.last_tie() is some(tie) {
+    pool.size >= tie.size and has_room(policy, capacity, pool.size - tie.size, tie.size)
+  } else {
+    true
+  }
+}
+
+proof fn empty_pool_mirrors(pool: Pool, seats: [Application?], program: Int) {
+  require pool.size == 0, every score: Score { pool.group(score).size == 0 }
+  require every held in seats { held is none }
+  claim mirrors(pool, seats, program)
+}
+
+proof fn joining_keeps_mirror(
+  before: Pool,
+  after: Pool,
+  seats: [Application?],
+  program: Int,
+  applicant: Size,
+  choice: Application,
+) {
+  require mirrors(before, seats, program), applicant < seats.size, seats[applicant] is none
+  require if program == choice.program {
+    after.size == before.size + 1
+      and after.group(choice.score) == before.group(choice.score) + [applicant]
+      and every other: Score {
+        other == choice.score or after.group(other) == before.group(other)
+      }
+  } else {
+    identical(after, before)
+  }
+
+  claim mirrors(after, seats.with_item_at(applicant, choice), program)
+}
+
+proof fn leaving_keeps_mirror(
+  before: Pool,
+  after: Pool,
+  seats: [Application?],
+  program: Int,
+  raised: Int,
+  score: Score,
+) {
+  require mirrors(before, seats, program)
+  require if program == raised {
+    after.size == before.size - before.group(score).size
+      and after.group(score).size == 0
+      and every other: Score { other == score or after.group(other) == before.group(other) }
+  } else {
+    identical(after, before)
+  }
+
+  claim mirrors(after, without_tie(seats, raised, score), program)
+}
+
+// If nobody at a program is below this score, everyone there either has it or is above it.
+proof fn last_tie_splits(seats: [Application?], program: Int, score: Int) {
+  require every held in seats {
+    if held is some(choice) and choice.program == program { choice.score >= score }
+  }
+
+  claim admitted(seats, program)
+    == admitted_above(seats, program, score) + tied_at(seats, program, score)
+}
+
+// What a pool's last tie says about the seats.
+proof fn last_tie_is_lowest(pool: Pool, seats: [Application?], program: Int) {
+  require mirrors(pool, seats, program)
+  claim every held in seats {
+    if held is some(choice) and choice.program == program {
+      pool.last_tie() is some(tie) and tie.score <= choice.score
+    }
+  }
+
+  claim if pool.last_tie() is some(tie) {
+    pool.size == admitted(seats, program)
+      and pool.size - tie.size == admitted_above(seats, program, tie.score)
+      and (any held in seats { is_held(held, program, tie.score) })
+      and (every applicant in pool.group(tie.score) { applicant < seats.size })
+      and every at, held in seats {
+        pool.group(tie.score).count_of(at) == Int(is_held(held, program, tie.score))
+      }
+  }
+
+  prove every held in seats {
+    if held is some(choice) and choice.program == program { pool.group(choice.score).size > 0 }
+  }
+
+  if pool.last_tie() is some(tie) { last_tie_splits(seats, program, tie.score) }
+}
+
+proof fn settled_is_within_capacity(
+  pool: Pool,
+  seats: [Application?],
+  policy: Policy,
+  program: Int,
+  capacity: Whole,
+) {
+  require mirrors(pool, seats, program), is_settled(pool, policy, capacity)
+  claim is_within_capacity(seats, policy, program, capacity)
+
+  last_tie_is_lowest(pool, seats, program)
+}
