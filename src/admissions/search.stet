@@ -7,10 +7,11 @@
 part proofs/search
 
 import ./market { Application, Market, meets_cutoff, seat }
-import ./pool { Pool }
+import ./pool { LastTie, Pool }
 import ./scores { Score, Whole }
 import ./ties {
-  Policy, admitted, admitted_above, has_room, is_feasible, is_within_capacity, seats_under,
+  Policy, admitted, admitted_above, has_room, is_at_most, is_feasible, is_lower_bound,
+  is_within_capacity, seats_under,
 }
 
 type Search {
@@ -26,10 +27,16 @@ pub fn lowest_cutoffs(market: Market, policy: Policy) -> List<Whole> {
   // **Capacity.** Only a final tie ever overflows a program, and only under `admit`.
   claim is_feasible(market, policy, result)
 
+  // **Lowest cutoffs.** No other cutoffs that fit are lower, at any program.
+  claim is_lower_bound(market, policy, result)
+  claim terminates
+
   var search = Search.new(market)
   while search.waiting.pop() is some(applicant) {
     invariant search.is_sound(market, search.waiting)
     invariant every at, pool in search.pools { is_settled(pool, policy, market.capacities[at]) }
+    invariant is_lower_bound(market, policy, search.cutoffs)
+    decreases (headroom(search.cutoffs), search.waiting.size)
 
     program = search.apply(market, applicant) else continue
     search.make_room(market, policy, program)
@@ -48,6 +55,7 @@ pub fn lowest_cutoffs(market: Market, policy: Policy) -> List<Whole> {
 
 fn Search.new(market: Market) -> Search {
   claim result.is_sound(market, result.waiting)
+  claim every cutoff in result.cutoffs { cutoff == 0 }
   claim every pool in result.pools { pool.last_tie() is none }
 
   search = Search {
@@ -99,15 +107,21 @@ fn Search.apply(edit self, market: Market, applicant: Size) -> Size? {
 fn Search.make_room(edit self, market: Market, policy: Policy, program: Size) {
   proved require @is_sound(market, @waiting) and program < @pools.size
   claim @is_sound(market, @waiting)
+  proved require is_lower_bound(market, policy, @cutoffs)
+  claim is_lower_bound(market, policy, @cutoffs)
+  claim headroom(@cutoffs) < headroom(old @cutoffs) or identical(self, old self)
   claim is_settled(@pools[program], policy, market.capacities[program])
   claim every at, pool in @pools { at == program or identical(pool, (old @pools)[at]) }
 
   while @pools[program].last_tie() is some(tie) {
-    invariant @is_sound(market, @waiting)
+    invariant @is_sound(market, @waiting) and is_lower_bound(market, policy, @cutoffs)
+    invariant headroom(@cutoffs) < headroom(old @cutoffs) or identical(self, old self)
+    decreases headroom(@cutoffs)
     invariant every at, pool in @pools { at == program or identical(pool, (old @pools)[at]) }
 
     ahead = @pools[program].size - tie.size
     if has_room(policy, market.capacities[program], ahead, tie.size) { return }
+    proof raising_is_forced(self, market, policy, program, tie)
     @turn_away(market, program, tie.score)
   }
 }

@@ -55,6 +55,17 @@ pub spec fn is_feasible(market: Market, policy: Policy, cutoffs: [Whole]) -> Boo
   }
 }
 
+// Whether all feasible cutoffs are at least as high as these, at every program.
+pub spec fn is_lower_bound(market: Market, policy: Policy, cutoffs: [Whole]) -> Bool {
+  cutoffs.size == market.capacities.size and every other: List<Whole> {
+    if is_feasible(market, policy, other) { is_at_most(cutoffs, other) }
+  }
+}
+
+pub spec fn is_at_most(cutoffs: [Whole], other: [Whole]) -> Bool {
+  cutoffs.size == other.size and every program, cutoff in cutoffs { cutoff <= other[program] }
+}
+
 test "a tie that fits is taken under both policies" {
   expect has_room(each(Policy.all), 3, ahead: 1, tied: 2)
 }

@@ -170,3 +170,78 @@ proof fn settled_is_within_capacity(
 
   last_tie_is_lowest(pool, seats, program)
 }
+
+// How far the cutoffs could still rise. The search ends because this falls at each rejection.
+spec fn headroom(cutoffs: [Whole]) -> Int {
+  claim result >= 0
+
+  cutoffs.sum(cutoff => Int.max_value() - cutoff)
+}
+
+// Suppose that higher cutoffs still let this tie in. Everyone that the program holds now would miss
+// their better choices again and end up there, so it would overflow just as it does now.
+proof fn overflow_remains(
+  search: Search,
+  market: Market,
+  policy: Policy,
+  program: Size,
+  tie: LastTie,
+  other: [Whole],
+) {
+  require search.is_sound(market, search.waiting), program < search.pools.size
+  require search.pools[program].last_tie() == tie
+  require not is_settled(search.pools[program], policy, market.capacities[program])
+  require is_at_most(search.cutoffs, other), other[program] <= tie.score
+  claim not is_within_capacity(
+    seats_under(market, other),
+    policy,
+    program,
+    market.capacities[program],
+  )
+
+  last_tie_is_lowest(search.pools[program], search.seats, program)
+  spec later = seats_under(market, other)
+  prove every at, held in search.seats {
+    if held is some(choice) and choice.program == program { later[at] == held }
+  }
+
+  keeping_everyone_keeps_counts(search.seats, later, program, tie.score)
+}
+
+proof fn keeping_everyone_keeps_counts(
+  seats: [Application?],
+  later: [Application?],
+  program: Int,
+  score: Int,
+) {
+  require seats.size == later.size
+  require every at, held in seats {
+    if held is some(choice) and choice.program == program { later[at] == held }
+  }
+
+  claim admitted(seats, program) <= admitted(later, program)
+  claim admitted_above(seats, program, score) <= admitted_above(later, program, score)
+}
+
+// So a cutoff only ever rises to where all feasible cutoffs have to be.
+proof fn raising_is_forced(
+  search: Search,
+  market: Market,
+  policy: Policy,
+  program: Size,
+  tie: LastTie,
+) {
+  require search.is_sound(market, search.waiting), program < search.pools.size
+  require search.pools[program].last_tie() == tie
+  require not is_settled(search.pools[program], policy, market.capacities[program])
+  require is_lower_bound(market, policy, search.cutoffs)
+  claim is_lower_bound(market, policy, search.cutoffs.with_item_at(program, tie.score + 1))
+
+  prove every other: List<Whole> {
+    if is_feasible(market, policy, other) { other[program] > tie.score }
+  } by {
+    if other[program] <= tie.score {
+      overflow_remains(search, market, policy, program, tie, other)
+    }
+  }
+}
