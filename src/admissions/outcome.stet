@@ -1,10 +1,10 @@
 // The placements and published cutoffs of a round, under one tie policy.
 import json { Json }
-import ./market { placement }
-import ./round { Program, Round }
+import ./market { Application, meets_cutoff, placement, seat }
+import ./round { Applicant, Program, Round }
 import ./scores { Score, Whole }
 import ./search { lowest_cutoffs }
-import ./ties { Policy }
+import ./ties { Policy, admitted, is_feasible, is_lower_bound, seats_under }
 
 // `choice` is 1 for the applicant's favorite.
 pub data Offer { program: Text, choice: Size, score: Score }
@@ -28,11 +28,59 @@ pub Outcome is Json
 pub Placement is Json { writes_null = true }
 pub Intake is Json { writes_null = true }
 
+pub spec fn Outcome.cutoffs(self) -> [Whole] { @programs.map(intake => intake.cutoff) }
+
+// Whether an applicant is offered their highest choice whose cutoff they meet, or nothing if they
+// meet none.
+pub spec fn is_placed_by(
+  placed: Placement,
+  applicant: Applicant,
+  choices: [Application],
+  cutoffs: [Whole],
+) -> Bool {
+  placed.applicant == applicant.id
+    and if placed.offer is some(offer) {
+      rank = offer.choice - 1
+      0 <= rank < choices.size
+        and rank < applicant.choices.size
+        and offer.program == applicant.choices[rank]
+        and offer.score == choices[rank].score
+        and meets_cutoff(choices[rank], cutoffs)
+        and every higher in choices[..rank] { not meets_cutoff(higher, cutoffs) }
+    } else {
+      every choice in choices { not meets_cutoff(choice, cutoffs) }
+    }
+}
+
 pub fn place(round: Round, ties: Policy) -> Outcome {
+  // **Published cutoffs.** They're the lowest that keep every program within its capacity.
+  claim is_feasible(round.market, ties, result.cutoffs())
+  claim is_lower_bound(round.market, ties, result.cutoffs())
+
+  // **Published placements.** Everyone is listed, and placed by those cutoffs.
+  claim result.placements.size == round.applicants.size
+  claim every at, placed in result.placements {
+    is_placed_by(placed, round.applicants[at], round.market.choices[at], result.cutoffs())
+  }
+
+  // Each cutoff is published under its own program's name, with the number that it admits.
+  claim every at, listed in result.programs {
+    listed.program == round.programs[at].id
+      and listed.admitted == admitted(seats_under(round.market, result.cutoffs()), at)
+  }
+
   cutoffs = lowest_cutoffs(round.market, ties)
+  spec seats = seats_under(round.market, cutoffs)
   var scores = List.filled(round.programs.size, List<Score>())
   var placements = List<Placement>()
   for at, applicant in round.applicants {
+    invariant placements.size == at and scores.size == round.programs.size
+    invariant every done, placed in placements {
+      is_placed_by(placed, round.applicants[done], round.market.choices[done], cutoffs)
+    }
+
+    invariant every program, taken in scores { taken.size == admitted(seats[..at], program) }
+
     choices = round.market.choices[at]
     var offer: Offer? = none
     if placement(choices, cutoffs) is some(rank) {
@@ -41,10 +89,12 @@ pub fn place(round: Round, ties: Policy) -> Outcome {
       offer = Offer { program: applicant.choices[rank], choice: rank + 1, score: choice.score }
     }
 
+    prove seats[at] == seat(choices, cutoffs)
     placements.push(Placement { applicant: applicant.id, offer })
   }
 
   programs = List.filled_by(cutoffs.size, at => intake(round.programs[at], cutoffs[at], scores[at]))
+  prove programs.map(listed => listed.cutoff) == cutoffs
   Outcome { ties, programs, placements }
 }
 
