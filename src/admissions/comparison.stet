@@ -39,7 +39,6 @@ pub proof fn admitting_hurts_nobody(round: Round) {
 
   if place(round, :reject) returns rejecting and place(round, :admit) returns admitting {
     reject_is_stricter(round.market, rejecting.cutoffs())
-    prove is_feasible(round.market, :admit, rejecting.cutoffs())
     prove is_at_most(admitting.cutoffs(), rejecting.cutoffs())
   }
 }

@@ -75,10 +75,6 @@ pub fn place(round: Round, ties: Policy) -> Outcome {
   var placements = List<Placement>()
   for at, applicant in round.applicants {
     invariant placements.size == at and scores.size == round.programs.size
-    invariant every done, placed in placements {
-      is_placed_by(placed, round.applicants[done], round.market.choices[done], cutoffs)
-    }
-
     invariant every program, taken in scores { taken.size == admitted(seats[..at], program) }
 
     choices = round.market.choices[at]

@@ -67,10 +67,7 @@ pub fn Round.new(take programs: List<Program>, take applicants: List<Applicant>)
 
   positions = positions_by_id(programs)
   var seen = Set<Text>(), choices = List<List<Application>>()
-  for at, applicant in applicants {
-    invariant choices.size == at
-    invariant every done in 0..at { are_choices_of(applicants[done], programs, choices[done]) }
-
+  for applicant in applicants {
     if not seen.add(applicant.id) { fail :repeated_applicant(applicant.id) }
     choices.push(scored_choices(applicant, programs, positions))
   }

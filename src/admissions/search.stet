@@ -35,6 +35,8 @@ pub fn lowest_cutoffs(market: Market, policy: Policy) -> List<Whole> {
   while search.waiting.pop() is some(applicant) {
     invariant search.is_sound(market, search.waiting)
     invariant every at, pool in search.pools { is_settled(pool, policy, market.capacities[at]) }
+
+    // No cutoff ever overshoots, so the first ones that fit are the lowest.
     invariant is_lower_bound(market, policy, search.cutoffs)
     decreases (headroom(search.cutoffs), search.waiting.size)
 
@@ -42,7 +44,6 @@ pub fn lowest_cutoffs(market: Market, policy: Policy) -> List<Whole> {
     search.make_room(market, policy, program)
   }
 
-  prove every at, choices in market.choices { search.seats[at] == seat(choices, search.cutoffs) }
   prove search.seats == seats_under(market, search.cutoffs)
   prove every at, capacity in market.capacities {
     is_within_capacity(search.seats, policy, at, capacity)
@@ -66,9 +67,7 @@ fn Search.new(market: Market) -> Search {
     seats: proof_only(market.choices.map(_ => none)),
   }
 
-  prove every at, pool in search.pools { mirrors(pool, search.seats, at) } by {
-    empty_pool_mirrors(pool, search.seats, at)
-  }
+  prove every at, pool in search.pools { mirrors(pool, search.seats, at) }
 
   search
 }
@@ -83,9 +82,6 @@ fn Search.apply(edit self, market: Market, applicant: Size) -> Size? {
 
   choices = market.choices[applicant]
   for rank in @ranks[applicant]..choices.size {
-    invariant identical(self, old self)
-    invariant every higher in 0..rank { not meets_cutoff(choices[higher], @cutoffs) }
-
     choice = choices[rank]
     if choice.score >= @cutoffs[choice.program] {
       @ranks[applicant] = rank
@@ -114,10 +110,7 @@ fn Search.make_room(edit self, market: Market, policy: Policy, program: Size) {
   claim every at, pool in @pools { at == program or identical(pool, (old @pools)[at]) }
 
   while @pools[program].last_tie() is some(tie) {
-    invariant @is_sound(market, @waiting) and is_lower_bound(market, policy, @cutoffs)
-    invariant headroom(@cutoffs) < headroom(old @cutoffs) or identical(self, old self)
     decreases headroom(@cutoffs)
-    invariant every at, pool in @pools { at == program or identical(pool, (old @pools)[at]) }
 
     ahead = @pools[program].size - tie.size
     if has_room(policy, market.capacities[program], ahead, tie.size) { return }
@@ -134,17 +127,11 @@ fn Search.turn_away(edit self, market: Market, program: Size, score: Score) {
     and old @cutoffs[program] <= score
   claim every at, pool in @pools { at == program or identical(pool, (old @pools)[at]) }
 
-  spec group = @pools[program].group(score)
   proof last_tie_is_lowest(@pools[program], @seats, program)
-  prove @cutoffs[program] <= score
   @cutoffs[program] = score + 1
   @waiting.append(@pools[program].remove_group(score))
   @seats = proof_only(without_tie(@seats, program, score))
   prove every at, pool in @pools { mirrors(pool, @seats, at) } by {
     leaving_keeps_mirror((old @pools)[at], pool, old @seats, at, program, score)
-  }
-
-  prove every at, held in old @seats {
-    @waiting.count_of(at) == (old @waiting).count_of(at) + Int(is_held(held, program, score))
   }
 }

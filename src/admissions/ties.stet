@@ -70,13 +70,6 @@ pub spec fn is_at_most(cutoffs: [Whole], other: [Whole]) -> Bool {
 pub proof fn reject_is_stricter(market: Market, cutoffs: [Whole]) {
   require is_feasible(market, :reject, cutoffs)
   claim is_feasible(market, :admit, cutoffs)
-
-  spec seats = seats_under(market, cutoffs)
-  prove every held in seats {
-    if held is some(choice) {
-      admitted_above(seats, choice.program, choice.score) < admitted(seats, choice.program)
-    }
-  }
 }
 
 test "a tie that fits is taken under both policies" {

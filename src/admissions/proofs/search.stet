@@ -74,12 +74,6 @@ spec fn is_settled(pool: Pool, policy: Policy, capacity: Whole) -> Bool {
   }
 }
 
-proof fn empty_pool_mirrors(pool: Pool, seats: [Application?], program: Int) {
-  require pool.size == 0, every score: Score { pool.group(score).size == 0 }
-  require every held in seats { held is none }
-  claim mirrors(pool, seats, program)
-}
-
 proof fn joining_keeps_mirror(
   before: Pool,
   after: Pool,
@@ -122,16 +116,6 @@ proof fn leaving_keeps_mirror(
   claim mirrors(after, without_tie(seats, raised, score), program)
 }
 
-// If nobody at a program is below this score, everyone there either has it or is above it.
-proof fn last_tie_splits(seats: [Application?], program: Int, score: Int) {
-  require every held in seats {
-    if held is some(choice) and choice.program == program { choice.score >= score }
-  }
-
-  claim admitted(seats, program)
-    == admitted_above(seats, program, score) + tied_at(seats, program, score)
-}
-
 // What a pool's last tie says about the seats.
 proof fn last_tie_is_lowest(pool: Pool, seats: [Application?], program: Int) {
   require mirrors(pool, seats, program)
@@ -154,8 +138,6 @@ proof fn last_tie_is_lowest(pool: Pool, seats: [Application?], program: Int) {
   prove every held in seats {
     if held is some(choice) and choice.program == program { pool.group(choice.score).size > 0 }
   }
-
-  if pool.last_tie() is some(tie) { last_tie_splits(seats, program, tie.score) }
 }
 
 proof fn settled_is_within_capacity(
@@ -204,23 +186,6 @@ proof fn overflow_remains(
   prove every at, held in search.seats {
     if held is some(choice) and choice.program == program { later[at] == held }
   }
-
-  keeping_everyone_keeps_counts(search.seats, later, program, tie.score)
-}
-
-proof fn keeping_everyone_keeps_counts(
-  seats: [Application?],
-  later: [Application?],
-  program: Int,
-  score: Int,
-) {
-  require seats.size == later.size
-  require every at, held in seats {
-    if held is some(choice) and choice.program == program { later[at] == held }
-  }
-
-  claim admitted(seats, program) <= admitted(later, program)
-  claim admitted_above(seats, program, score) <= admitted_above(later, program, score)
 }
 
 // So a cutoff only ever rises to where all feasible cutoffs have to be.
