@@ -23,3 +23,12 @@
 ## Other rules
 - A place that's left empty by a rejected tie isn't offered to anyone with a lower score.
 - A program with no places admits nobody, under either policy.
+- A round is also refused if an id is used twice, a choice is repeated or names no program, or the
+  JSON has a field that we don't know. Ids and exam names are compared exactly, including case.
+- An exam whose weight is 0 needs no result, and a result that no chosen program weights is ignored.
+- An applicant may have no choices, and is then unplaced. A program with no weights scores everyone
+  0, so they're all one tie.
+- A score above 9,223,372,036,854,775,806 refuses the round. Scores are printed exactly, so a site
+  that parses them as floats should keep them under 2^53.
+- `--ties` has no default, since the policy decides who gets in.
+- The order of the programs and applicants in the input changes nobody's place.
