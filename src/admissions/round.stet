@@ -1,7 +1,7 @@
 // A round of admissions as a caller describes it, checked and scored.
 import json { Json }
 import ./market { Application, Market }
-import ./scores { ByExam, Whole, exact_score, weighted_score }
+import ./scores { ByExam, Whole, exact_score, has_needed_results, max_score, weighted_score }
 
 pub data Program is Json { id: Text, capacity: Whole, weights: ByExam }
 
@@ -28,7 +28,7 @@ pub Problem is Shown {
       :missing_result(applicant, program, exam) =>
         "applicant \"{applicant}\" chose \"{program}\", but has no result for \"{exam}\""
       :score_too_large(applicant, program) =>
-        "the score of applicant \"{applicant}\" at \"{program}\" is above {scores.max_score}"
+        "the score of applicant \"{applicant}\" at \"{program}\" is above {max_score}"
     }
   }
 }
@@ -46,6 +46,27 @@ pub type Round {
     are_choices_of(applicant, @programs, @market.choices[at])
   }
 
+  // However a round is made, it has no mistake.
+  claim is_valid(@programs, @applicants)
+
+spec fn can_be_scored(applicant: Applicant, program: Program) -> Bool {
+  has_needed_results(program.weights, applicant.results)
+    and exact_score(program.weights, applicant.results) <= max_score
+}
+
+spec fn has_valid_choices(applicant: Applicant, programs: [Program]) -> Bool {
+  applicant.choices.all_distinct(id => id) and every id in applicant.choices {
+    any program in programs { program.id == id and can_be_scored(applicant, program) }
+  }
+}
+
+// No id is used twice, and each applicant chooses different programs that can all score them.
+pub spec fn is_valid(programs: [Program], applicants: [Applicant]) -> Bool {
+  programs.all_distinct(program => program.id)
+    and applicants.all_distinct(applicant => applicant.id)
+    and every applicant in applicants { has_valid_choices(applicant, programs) }
+}
+
 pub spec fn are_choices_of(
   applicant: Applicant,
   programs: [Program],
@@ -61,13 +82,19 @@ pub spec fn are_choices_of(
 // Checks a round and scores every choice. It fails with the first problem that it finds.
 pub fn Round.new(take programs: List<Program>, take applicants: List<Applicant>) -> Round
     fails Problem {
+  // **Which rounds are accepted.** Every valid one is, and no other.
+  claim succeeds == is_valid(old programs, old applicants)
   claim if succeeds {
     identical(result.programs, old programs) and identical(result.applicants, old applicants)
   }
 
   positions = positions_by_id(programs)
   var seen = Set<Text>(), choices = List<List<Application>>()
-  for applicant in applicants {
+  for at, applicant in applicants {
+    invariant every id in seen {
+      any earlier in applicants[..at] { earlier.id == id }
+    }
+
     if not seen.add(applicant.id) { fail :repeated_applicant(applicant.id) }
     choices.push(scored_choices(applicant, programs, positions))
   }
@@ -77,10 +104,12 @@ pub fn Round.new(take programs: List<Program>, take applicants: List<Applicant>)
 }
 
 spec fn is_index_of(programs: [Program], positions: Map<Text, Size>) -> Bool {
-  every id, at in positions { at < programs.size and programs[at].id == id }
+  (every id, at in positions { at < programs.size and programs[at].id == id })
+    and every at, program in programs { positions.get(program.id) == at }
 }
 
 fn positions_by_id(programs: [Program]) -> Map<Text, Size> fails Problem {
+  claim succeeds == programs.all_distinct(program => program.id)
   claim if succeeds { is_index_of(programs, result) }
 
   var positions = Map<Text, Size>()
@@ -97,10 +126,16 @@ fn scored_choices(
   positions: Map<Text, Size>,
 ) -> List<Application> fails Problem {
   proved require is_index_of(programs, positions)
+  claim succeeds == has_valid_choices(applicant, programs)
   claim if succeeds { are_choices_of(applicant, programs, result) }
 
   var chosen = Set<Size>(), choices = List<Application>()
-  for id in applicant.choices {
+  for rank, id in applicant.choices {
+    // This only makes the proof quicker.
+    invariant every at in chosen {
+      at < programs.size and applicant.choices[..rank].has(programs[at].id)
+    }
+
     program = positions.get(id) else fail :unknown_program(applicant.id, id)
     if not chosen.add(program) { fail :repeated_choice(applicant.id, id) }
     score = weighted_score(programs[program].weights, applicant.results) catch problem {

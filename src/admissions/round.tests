@@ -39,3 +39,15 @@ test "a score that doesn't fit is refused" {
     "physics",
   )
 }
+
+test "an odd round is accepted if it has no mistake" {
+  // Ids are compared exactly, and a program's id may be an applicant's too.
+  odd_programs = [program("", 0, 0, 0), program("law", 1, 1, 0), program("Law", 1, 0, 1)]
+  odd_applicants = [
+    Applicant { id: "", results: Map(), choices: [""] },
+    Applicant { id: " ", results: Map(), choices: [] },
+    applicant("law", max_score, max_score, ["law", "Law", ""]),
+    applicant("Law", Int.max_value(), 0, ["Law"]),
+  ]
+  expect Round(odd_programs, odd_applicants) succeeds
+}
