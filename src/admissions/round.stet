@@ -1,7 +1,9 @@
 // A round of admissions as a caller describes it, checked and scored.
 import json { Json }
 import ./market { Application, Market }
-import ./scores { ByExam, Whole, exact_score, has_needed_results, max_score, weighted_score }
+import ./scores {
+  ByExam, Whole, exact_score, has_needed_results, lacks_result, max_score, weighted_score,
+}
 
 pub data Program is Json { id: Text, capacity: Whole, weights: ByExam }
 
@@ -79,6 +81,35 @@ pub spec fn are_choices_of(
   }
 }
 
+// Whether a round really has this mistake, under the names that it gives.
+pub spec fn has_problem(programs: [Program], applicants: [Applicant], problem: Problem) -> Bool {
+  match problem {
+    :repeated_program(id) => programs.count(program => program.id == id) > 1
+    :repeated_applicant(id) => applicants.count(applicant => applicant.id == id) > 1
+    else => any applicant in applicants { has_bad_choice(applicant, programs, problem) }
+  }
+}
+
+spec fn has_bad_choice(applicant: Applicant, programs: [Program], problem: Problem) -> Bool {
+  match problem {
+    :repeated_program(_) | :repeated_applicant(_) => false
+    :unknown_program(who, id) => applicant.id == who
+      and applicant.choices.has(id)
+      and every program in programs { program.id != id }
+    :repeated_choice(who, id) => applicant.id == who and applicant.choices.count_of(id) > 1
+    :missing_result(who, id, exam) => applicant.id == who
+      and applicant.choices.has(id)
+      and any program in programs {
+        program.id == id and lacks_result(program.weights, applicant.results, exam)
+      }
+    :score_too_large(who, id) => applicant.id == who
+      and applicant.choices.has(id)
+      and any program in programs {
+        program.id == id and exact_score(program.weights, applicant.results) > max_score
+      }
+  }
+}
+
 // Checks a round and scores every choice. It fails with the first problem that it finds.
 pub fn Round.new(take programs: List<Program>, take applicants: List<Applicant>) -> Round
     fails Problem {
@@ -87,6 +118,9 @@ pub fn Round.new(take programs: List<Program>, take applicants: List<Applicant>)
   claim if succeeds {
     identical(result.programs, old programs) and identical(result.applicants, old applicants)
   }
+
+  // **Why one is refused.** Nobody is blamed for a mistake that they didn't make.
+  claim if fails problem { has_problem(old programs, old applicants, problem) }
 
   positions = positions_by_id(programs)
   var seen = Set<Text>(), choices = List<List<Application>>()
@@ -111,6 +145,9 @@ spec fn is_index_of(programs: [Program], positions: Map<Text, Size>) -> Bool {
 fn positions_by_id(programs: [Program]) -> Map<Text, Size> fails Problem {
   claim succeeds == programs.all_distinct(program => program.id)
   claim if succeeds { is_index_of(programs, result) }
+  claim if fails problem {
+    problem is :repeated_program(id) and programs.count(program => program.id == id) > 1
+  }
 
   var positions = Map<Text, Size>()
   for at, program in programs {
@@ -128,6 +165,7 @@ fn scored_choices(
   proved require is_index_of(programs, positions)
   claim succeeds == has_valid_choices(applicant, programs)
   claim if succeeds { are_choices_of(applicant, programs, result) }
+  claim if fails problem { has_bad_choice(applicant, programs, problem) }
 
   var chosen = Set<Size>(), choices = List<Application>()
   for rank, id in applicant.choices {

@@ -21,12 +21,18 @@ pub spec fn has_needed_results(weights: ByExam, results: ByExam) -> Bool {
   every exam, weight in weights { weight == 0 or results.has(exam) }
 }
 
+pub spec fn lacks_result(weights: ByExam, results: ByExam, exam: Text) -> Bool {
+  (weights.get(exam) else 0) > 0 and not results.has(exam)
+}
+
 pub fn weighted_score(weights: ByExam, results: ByExam) -> Score fails ScoreProblem {
   // **Exact scores.** A score is the exact weighted sum. It's refused only if a result is missing
   // or the sum doesn't fit.
   claim if succeeds { result == exact_score(weights, results) }
   claim succeeds
     == (has_needed_results(weights, results) and exact_score(weights, results) <= max_score)
+  claim if fails :missing_result(exam) { lacks_result(weights, results, exam) }
+  claim if fails :too_large { exact_score(weights, results) > max_score }
 
   var total: Score = 0
   for exam, weight in weights {
