@@ -52,6 +52,28 @@ pub spec fn is_placed_by(
     }
 }
 
+// The scores of everyone who's offered this program.
+pub spec fn scores_offered(placements: [Placement], program: Text) -> [Score] {
+  placements.filter_map(placed => {
+    offer = try placed.offer
+    if offer.program == program { offer.score } else { none }
+  })
+}
+
+// Whether a program's figures are right, given the scores of those who were offered it.
+pub spec fn Intake.reports(self, program: Program, scores: [Score]) -> Bool {
+  @program == program.id
+    and @capacity == program.capacity
+    and @admitted == scores.size
+    and @admitted + @empty_places == @capacity + @over_capacity
+    and (@empty_places == 0 or @over_capacity == 0)
+    and if @lowest_admitted is some(lowest) {
+      scores.has(lowest) and every score in scores { lowest <= score }
+    } else {
+      scores.is_empty()
+    }
+}
+
 pub fn place(round: Round, ties: Policy) -> Outcome {
   // **Published cutoffs.** They're the lowest that keep every program within its capacity.
   claim is_feasible(round.market, ties, result.cutoffs())
@@ -69,6 +91,12 @@ pub fn place(round: Round, ties: Policy) -> Outcome {
       and listed.admitted == admitted(seats_under(round.market, result.cutoffs()), at)
   }
 
+  // **Published figures.** Every program is listed, and its figures describe the published offers.
+  claim result.ties == ties and result.programs.size == round.programs.size
+  claim every at, listed in result.programs {
+    listed.reports(round.programs[at], scores_offered(result.placements, listed.program))
+  }
+
   cutoffs = lowest_cutoffs(round.market, ties)
   spec seats = seats_under(round.market, cutoffs)
   var scores = List.filled(round.programs.size, List<Score>())
@@ -76,6 +104,9 @@ pub fn place(round: Round, ties: Policy) -> Outcome {
   for at, applicant in round.applicants {
     invariant placements.size == at and scores.size == round.programs.size
     invariant every program, taken in scores { taken.size == admitted(seats[..at], program) }
+    invariant every program, taken in scores {
+      taken == scores_offered(placements, round.programs[program].id)
+    }
 
     choices = round.market.choices[at]
     var offer: Offer? = none
