@@ -1,4 +1,6 @@
 // The placements and published cutoffs of a round, under one tie policy.
+part proofs/outcome
+
 import json { Json }
 import ./market { Application, meets_cutoff, placement, seat }
 import ./round { Applicant, Program, Round }
@@ -74,10 +76,33 @@ pub spec fn Intake.reports(self, program: Program, scores: [Score]) -> Bool {
     }
 }
 
+// How many of an applicant's choices turned them away: those above their offer, or else all.
+pub spec fn Placement.times_turned_away(self, choices: [Application]) -> Int {
+  if @offer is some(offer) { min(offer.choice - 1, choices.size) } else { choices.size }
+}
+
+// Whether a program turned away someone who has this score there.
+pub spec fn turns_away(round: Round, placements: [Placement], program: Int, score: Int) -> Bool {
+  any at, choices in round.market.choices {
+    at < placements.size and any rank in 0..placements[at].times_turned_away(choices) {
+      choices[rank].program == program and choices[rank].score == score
+    }
+  }
+}
+
 pub fn place(round: Round, ties: Policy) -> Outcome {
   // **Published cutoffs.** They're the lowest that keep every program within its capacity.
   claim is_feasible(round.market, ties, result.cutoffs())
   claim is_lower_bound(round.market, ties, result.cutoffs())
+
+  // **The number that's published.** It's one point above the best score that the program turned
+  // away, or 0 if it turned nobody away.
+  claim every at, listed in result.programs {
+    (listed.cutoff == 0 or turns_away(round, result.placements, at, listed.cutoff - 1))
+      and every score: Score {
+        if turns_away(round, result.placements, at, score) { score < listed.cutoff }
+      }
+  }
 
   // **Published placements.** Everyone is listed, and placed by those cutoffs.
   claim result.placements.size == round.applicants.size
@@ -122,6 +147,12 @@ pub fn place(round: Round, ties: Policy) -> Outcome {
 
   programs = List.filled_by(cutoffs.size, at => intake(round.programs[at], cutoffs[at], scores[at]))
   prove programs.map(listed => listed.cutoff) == cutoffs
+  prove every at, cutoff in cutoffs {
+    cutoff == 0 or turns_away(round, placements, at, cutoff - 1)
+  } by {
+    cutoff_is_needed(round, ties, cutoffs, placements, at)
+  }
+
   Outcome { ties, programs, placements }
 }
 

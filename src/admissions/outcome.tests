@@ -40,6 +40,18 @@ test "a program that rejects its only group still publishes a cutoff" {
   expect law.cutoff == 11 and law.admitted == 0 and law.lowest_admitted is none
 }
 
+test "a cutoff only counts those who were turned away, even with a score of 0" {
+  round = Round(
+    [program("art", 1, 1, 0), program("law", 1, 1, 0)],
+    [
+      applicant("ann", 9, 0, ["law"]),
+      applicant("bo", 5, 0, ["art", "law"]),  // Law has no room for Bo, but is never asked.
+      applicant("cy", 0, 0, ["law"]),
+    ],
+  )
+  expect place(round, each(Policy.all)).programs.map(listed => listed.cutoff) == [0, 1]
+}
+
 test "an empty round has an empty outcome" {
   ties = each(Policy.all)
   expect place(Round([], []), ties) == Outcome { ties, programs: [], placements: [] }

@@ -1,0 +1,32 @@
+// Why the published outcome keeps its claims. None of this is built.
+part of outcome
+
+// If nobody was turned away just below a cutoff, then one point less would seat everyone as before,
+// and so it wasn't the lowest.
+proof fn cutoff_is_needed(
+  round: Round,
+  ties: Policy,
+  cutoffs: [Whole],
+  placements: [Placement],
+  program: Int,
+) {
+  require is_feasible(round.market, ties, cutoffs), is_lower_bound(round.market, ties, cutoffs)
+  require 0 <= program < cutoffs.size,
+    cutoffs.size <= 1 << 48,
+    placements.size == round.applicants.size
+  require every at, placed in placements {
+    is_placed_by(placed, round.applicants[at], round.market.choices[at], cutoffs)
+  }
+
+  claim cutoffs[program] == 0 or turns_away(round, placements, program, cutoffs[program] - 1)
+
+  if cutoffs[program] > 0 and not turns_away(round, placements, program, cutoffs[program] - 1) {
+    spec lower = cutoffs.with_item_at(program, cutoffs[program] - 1)
+    prove every at, choices in round.market.choices {
+      seat(choices, lower) == seat(choices, cutoffs)
+    }
+
+    prove seats_under(round.market, lower) == seats_under(round.market, cutoffs)
+    prove is_feasible(round.market, ties, lower)
+  }
+}
