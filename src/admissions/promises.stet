@@ -1,9 +1,12 @@
 // What the university promises about the outcome that it publishes, in an applicant's terms. These
 // claims read the round as it was given and the offers as they're published.
-import ./outcome { place }
+part proofs/promises
+
+import ./market { Application }
+import ./outcome { Placement, is_placed_by, place, scores_offered }
 import ./round { Round }
-import ./scores { exact_score }
-import ./ties { Policy }
+import ./scores { Score, Whole, exact_score }
+import ./ties { Policy, admitted, admitted_above, seats_under }
 
 // **Ties stay together.** If someone is offered a program that I chose, and my score there equals
 // theirs, I'm offered it too, or a choice that I ranked higher. The same holds if I beat them.
@@ -25,5 +28,23 @@ pub proof fn nobody_is_passed_over(
       and my_score >= their_score
       and my_choices.find(wanted.id) is some(rank) {
     outcome.placements[me].offer is some(mine) and my_choices[..rank + 1].has(mine.program)
+  }
+}
+
+// **Capacity.** A program only makes more offers than it has places if ties are admitted, and then
+// a place was still free for everyone who got in, after all those who scored higher.
+pub proof fn only_a_final_tie_overflows(round: Round, ties: Policy, program: Size) {
+  require program < round.programs.size
+
+  spec capacity = round.programs[program].capacity
+  claim if place(round, ties) returns outcome {
+    scores = scores_offered(outcome.placements, round.programs[program].id)
+    scores.size <= capacity
+      or ties is :admit
+        and every score in scores { scores.count(other => other > score) < capacity }
+  }
+
+  if place(round, ties) returns outcome {
+    offers_match_seats(round, outcome.cutoffs(), outcome.placements, program)
   }
 }
