@@ -76,18 +76,24 @@ pub spec fn Intake.reports(self, program: Program, scores: [Score]) -> Bool {
     }
 }
 
-// How many of an applicant's choices turned them away: those above their offer, or else all.
-pub spec fn Placement.times_turned_away(self, choices: [Application]) -> Int {
-  if @offer is some(offer) { min(offer.choice - 1, choices.size) } else { choices.size }
+// Whether an applicant has this score at a program that they wanted more than what they got.
+pub spec fn was_turned_away(
+  placed: Placement,
+  choices: [Application],
+  program: Int,
+  score: Int,
+) -> Bool {
+  any rank, choice in choices {
+    choice.program == program
+      and choice.score == score
+      and if placed.offer is some(offer) { rank + 1 < offer.choice } else { true }
+  }
 }
 
-// Whether a program turned away someone who has this score there.
-pub spec fn turns_away(round: Round, placements: [Placement], program: Int, score: Int) -> Bool {
-  any at, choices in round.market.choices {
-    at < placements.size and any rank in 0..placements[at].times_turned_away(choices) {
-      choices[rank].program == program and choices[rank].score == score
-    }
-  }
+// How many applicants with this score a program turned away.
+pub spec fn turned_away(round: Round, placements: [Placement], program: Int, score: Int) -> Int {
+  range_list(0, min(placements.size, round.applicants.size))
+    .count(at => was_turned_away(placements[at], round.market.choices[at], program, score))
 }
 
 pub fn place(round: Round, ties: Policy) -> Outcome {
@@ -98,9 +104,9 @@ pub fn place(round: Round, ties: Policy) -> Outcome {
   // **The number that's published.** It's one point above the best score that the program turned
   // away, or 0 if it turned nobody away.
   claim every at, listed in result.programs {
-    (listed.cutoff == 0 or turns_away(round, result.placements, at, listed.cutoff - 1))
+    (listed.cutoff == 0 or turned_away(round, result.placements, at, listed.cutoff - 1) > 0)
       and every score: Score {
-        if turns_away(round, result.placements, at, score) { score < listed.cutoff }
+        if turned_away(round, result.placements, at, score) > 0 { score < listed.cutoff }
       }
   }
 
@@ -148,7 +154,7 @@ pub fn place(round: Round, ties: Policy) -> Outcome {
   programs = List.filled_by(cutoffs.size, at => intake(round.programs[at], cutoffs[at], scores[at]))
   prove programs.map(listed => listed.cutoff) == cutoffs
   prove every at, cutoff in cutoffs {
-    cutoff == 0 or turns_away(round, placements, at, cutoff - 1)
+    cutoff == 0 or turned_away(round, placements, at, cutoff - 1) > 0
   } by {
     cutoff_is_needed(round, ties, cutoffs, placements, at)
   }

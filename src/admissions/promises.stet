@@ -2,11 +2,13 @@
 // claims read the round as it was given and the offers as they're published.
 part proofs/promises
 
-import ./market { Application }
-import ./outcome { Placement, is_placed_by, place, scores_offered }
+import ./market { Application, seat }
+import ./outcome { Placement, is_placed_by, place, scores_offered, turned_away, was_turned_away }
 import ./round { Round }
 import ./scores { Score, Whole, exact_score }
-import ./ties { Policy, admitted, admitted_above, seats_under }
+import ./ties {
+  Policy, admitted, admitted_above, is_feasible, is_lower_bound, is_within_capacity, seats_under,
+}
 
 // **Ties stay together.** If someone is offered a program that I chose, and my score there equals
 // theirs, I'm offered it too, or a choice that I ranked higher. The same holds if I beat them.
@@ -46,5 +48,23 @@ pub proof fn only_a_final_tie_overflows(round: Round, ties: Policy, program: Siz
 
   if place(round, ties) returns outcome {
     offers_match_seats(round, outcome.cutoffs(), outcome.placements, program)
+  }
+}
+
+// **No place is wasted.** A program only turns people away if it's full, or if ties are rejected
+// and the best of them are a tied group that's too large for its empty places.
+pub proof fn no_place_is_wasted(round: Round, ties: Policy, program: Size) {
+  require program < round.programs.size
+
+  claim if place(round, ties) returns outcome {
+    listed = outcome.programs[program]
+    listed.cutoff == 0
+      or listed.empty_places == 0
+      or ties is :reject
+        and turned_away(round, outcome.placements, program, listed.cutoff - 1) > listed.empty_places
+  }
+
+  if place(round, ties) returns outcome and outcome.programs[program].cutoff > 0 {
+    next_group_overflows(round, ties, outcome.cutoffs(), outcome.placements, program)
   }
 }

@@ -18,9 +18,9 @@ proof fn cutoff_is_needed(
     is_placed_by(placed, round.applicants[at], round.market.choices[at], cutoffs)
   }
 
-  claim cutoffs[program] == 0 or turns_away(round, placements, program, cutoffs[program] - 1)
+  claim cutoffs[program] == 0 or turned_away(round, placements, program, cutoffs[program] - 1) > 0
 
-  if cutoffs[program] > 0 and not turns_away(round, placements, program, cutoffs[program] - 1) {
+  if cutoffs[program] > 0 and turned_away(round, placements, program, cutoffs[program] - 1) == 0 {
     spec lower = cutoffs.with_item_at(program, cutoffs[program] - 1)
     prove every at, choices in round.market.choices {
       seat(choices, lower) == seat(choices, cutoffs)

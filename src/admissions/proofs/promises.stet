@@ -57,3 +57,48 @@ proof fn offers_match_seats(
     seated_scores_count(seats, program, score)
   }
 }
+
+// One point off a cutoff lets in just the best group that it turned away, and the other programs
+// can only lose people. Those cutoffs are too low to fit, so it's this program that overflows.
+proof fn next_group_overflows(
+  round: Round,
+  ties: Policy,
+  cutoffs: [Whole],
+  placements: [Placement],
+  program: Size,
+) {
+  require is_feasible(round.market, ties, cutoffs), is_lower_bound(round.market, ties, cutoffs)
+  require program < cutoffs.size, cutoffs[program] > 0, placements.size == round.applicants.size
+  require every at, placed in placements {
+    is_placed_by(placed, round.applicants[at], round.market.choices[at], cutoffs)
+  }
+
+  spec seats = seats_under(round.market, cutoffs)
+  spec score = cutoffs[program] - 1
+  spec group = turned_away(round, placements, program, score)
+  spec free = round.market.capacities[program] - admitted(seats, program)
+  claim free <= 0 or ties is :reject and group > free
+
+  spec lower = cutoffs.with_item_at(program, score)
+  spec later = seats_under(round.market, lower)
+  prove every at, choices in round.market.choices {
+    if was_turned_away(placements[at], choices, program, score) {
+      later[at] is some(choice) and choice.program == program and choice.score == score
+    } else {
+      later[at] == seats[at]
+    }
+  }
+
+  prove every at, capacity in round.market.capacities {
+    at == program or is_within_capacity(later, ties, at, capacity)
+  }
+
+  prove not is_feasible(round.market, ties, lower)
+  prove not is_within_capacity(later, ties, program, round.market.capacities[program])
+  prove every n in 0..=seats.size {
+    admitted(later[..n], program)
+      <= admitted(seats[..n], program) + turned_away(round, placements[..n], program, score)
+  }
+
+  prove admitted(later, program) <= admitted(seats, program) + group
+}
