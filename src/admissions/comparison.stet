@@ -61,6 +61,10 @@ pub fn compare(round: Round) -> Comparison {
       and result.programs_if_admitted == admitted.programs
   }
 
+  // **There's always an answer.**
+  claim never panics
+  claim terminates
+
   rejecting = place(round, :reject)
   admitting = place(round, :admit)
   proof admitting_hurts_nobody(round)

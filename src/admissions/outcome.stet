@@ -128,6 +128,10 @@ pub fn place(round: Round, ties: Policy) -> Outcome {
     listed.reports(round.programs[at], scores_offered(result.placements, listed.program))
   }
 
+  // **There's always an answer.**
+  claim never panics
+  claim terminates
+
   cutoffs = lowest_cutoffs(round.market, ties)
   spec seats = seats_under(round.market, cutoffs)
   var scores = List.filled(round.programs.size, List<Score>())
@@ -151,6 +155,7 @@ pub fn place(round: Round, ties: Policy) -> Outcome {
     placements.push(Placement { applicant: applicant.id, offer })
   }
 
+  prove cutoffs.size == round.programs.size and scores.size == cutoffs.size
   programs = List.filled_by(cutoffs.size, at => intake(round.programs[at], cutoffs[at], scores[at]))
   prove programs.map(listed => listed.cutoff) == cutoffs
   prove every at, cutoff in cutoffs {

@@ -122,6 +122,10 @@ pub fn Round.new(take programs: List<Program>, take applicants: List<Applicant>)
   // **Why one is refused.** Nobody is blamed for a mistake that they didn't make.
   claim if fails problem { has_problem(old programs, old applicants, problem) }
 
+  // **There's always a round or a refusal.**
+  claim never panics
+  claim terminates
+
   positions = positions_by_id(programs)
   var seen = Set<Text>(), choices = List<List<Application>>()
   for at, applicant in applicants {
