@@ -1,5 +1,8 @@
 // These tests run the real main on a simulated machine.
 import server/scenarios { CommandResult, run_command }
+import ./admissions/comparison { Comparison }
+import ./admissions/outcome { Outcome }
+import ./admissions/scores { Whole }
 
 const example: Str = embed "../examples/round.json"
 
@@ -55,19 +58,70 @@ test "compare prints who gains, and the programs under both policies" with scena
   with_tool(() => { expect run_command("compare round.json") == expected })
 }
 
+test "the largest numbers are read and printed exactly" with scenarios {
+  input = `
+    {"programs": [
+        {"id": "none", "capacity": 0, "weights": {"math": 1}},
+        {"id": "all", "capacity": 9223372036854775807, "weights": {"math": 1}}],
+      "applicants": [
+        {"id": "ann", "results": {"math": 9223372036854775806}, "choices": ["none", "all"]}]}
+    `
+  with_tool(() => {
+    output = run_command("place - --ties reject", input).stdout
+    expect output.contains(`"cutoff": 9223372036854775807,`)
+    expect output.contains(`"lowest_admitted": 9223372036854775806,`)
+    expect output.contains(`"empty_places": 9223372036854775806,`)
+    expect output.contains("\"score\": 9223372036854775806\n")
+  })
+}
+
+test "the command prints just what the library returns, whatever the names are" (
+  name: Text,
+  results: List<Whole>,
+  capacity: Whole,
+  ties: Policy,
+) with scenarios {
+  programs = [Program { id: name, capacity, weights: Map.of_pairs([(name, 1)]) }]
+  applicants = List.filled_by(results.size, at => Applicant {
+    id: "{name}{at}{name}",
+    results: Map.of_pairs([(name, results[at])]),
+    choices: [name],
+  })
+
+  input = json.encode(RoundFile { programs, applicants })
+  with_tool(() => {
+    placed = run_command("place - --ties {ties.name}", input)
+    compared = run_command("compare -", input)
+    if results.has(Int.max_value()) {
+      expect placed.exit_code == 1 and compared.exit_code == 1
+    } else {
+      round = Round(programs, applicants)
+      expect json.decode_strict<Outcome>(placed.stdout) == place(round, ties)
+      expect json.decode_strict<Comparison>(compared.stdout) == compare(round)
+    }
+  })
+}
+
 // Each row changes the example in one way.
-table Mistake     | right: Str    | wrong: Str            | message: Str {
-  fraction        | "90"          | "90.5"                | "must be a whole number"
-  negative        | "90"          | "-90"                 | "must be at least 0"
-  huge_result     | "90"          | "9223372036854775808" | "is out of range"
-  huge_score      | "90"          | "9223372036854775807" | `score of applicant "ann" at "physics"`
-  repeated_exam   | `"math": 90`  | `"essay": 90`         | "appears twice"
-  missing_result  | `"math": 90`  | `"maths": 90`         | `"ann" chose "physics", but has no result for "math"`
-  unknown_field   | `"capacity"`  | `"quota"`             | "isn't allowed here"
-  unknown_program | `["law"`      | `["art"`              | `"di" chose "art", which isn't a program`
-  repeated_choice | `["law"`      | `["physics"`          | `"di" chose "physics" twice`
-  same_applicant  | `"bo"`        | `"ann"`               | `applicant "ann" is listed twice`
-  same_program    | `"id": "law"` | `"id": "physics"`     | `program "physics" is listed twice`
+table Mistake     | right: Str      | wrong: Str              | message: Str {
+  fraction        | "90"            | "90.5"                  | "must be a whole number"
+  negative        | "90"            | "-90"                   | "must be at least 0"
+  decimal_point   | "90"            | "90.0"                  | "without a point"
+  exponent        | "90"            | "9e1"                   | "can't have an exponent"
+  null_result     | "90"            | "null"                  | "is null"
+  negative_places | `"capacity": 2` | `"capacity": -2`        | "must be at least 0"
+  negative_weight | `"math": 3`     | `"math": -3`            | "must be at least 0"
+  huge_result     | "90"            | "9223372036854775808"   | "is out of range"
+  huge_score      | "90"            | "9223372036854775807"   | `score of applicant "ann" at "physics"`
+  repeated_exam   | `"math": 90`    | `"essay": 90`           | "appears twice"
+  missing_result  | `"math": 90`    | `"maths": 90`           | `"ann" chose "physics", but has no result for "math"`
+  unknown_field   | `"capacity"`    | `"quota"`               | "isn't allowed here"
+  applicant_field | `"ann",`        | `"ann", "bonus": 5,`    | "isn't allowed here"
+  round_field     | `"programs"`    | `"ties": 0, "programs"` | "isn't allowed here"
+  unknown_program | `["law"`        | `["art"`                | `"di" chose "art", which isn't a program`
+  repeated_choice | `["law"`        | `["physics"`            | `"di" chose "physics" twice`
+  same_applicant  | `"bo"`          | `"ann"`                 | `applicant "ann" is listed twice`
+  same_program    | `"id": "law"`   | `"id": "physics"`       | `program "physics" is listed twice`
 }
 
 test "a round with a mistake is refused, and nothing is published" with scenarios {
@@ -77,6 +131,19 @@ test "a round with a mistake is refused, and nothing is published" with scenario
     run = run_command(arguments, input: example.replace(mistake.right, mistake.wrong))
     expect run.exit_code == 1 and run.stdout == ""
     expect run.stderr.contains(mistake.message)
+  })
+}
+
+test "a field that's left out isn't taken to be empty or 0" with scenarios {
+  whole = `
+    {"programs": [{"capacity": 0, "weights": {}, "id": "law"}],
+      "applicants": [{"results": {}, "choices": [], "id": "ann"}]}
+    `
+  field = each(`"capacity": 0,`, `"weights": {},`, `"results": {},`, `"choices": [],`)
+  with_tool(() => {
+    expect run_command("compare -", input: whole).exit_code == 0
+    run = run_command("compare -", input: whole.replace(field, ""))
+    expect run.exit_code == 1 and run.stderr.contains("is needed")
   })
 }
 
