@@ -40,6 +40,14 @@ test "a score that doesn't fit is refused" {
   )
 }
 
+test "of several mistakes, the first is reported" {
+  lost = applicant("ann", 1, 1, ["art", "law", "law"])
+  undecided = applicant("bo", 1, 1, ["law", "law", "art"])
+  expect Round(programs + programs, [lost]) fails :repeated_program("physics")
+  expect Round(programs, [lost, undecided, lost]) fails :unknown_program("ann", "art")
+  expect Round(programs, [undecided, lost]) fails :repeated_choice("bo", "law")
+}
+
 test "an odd round is accepted if it has no mistake" {
   // Ids are compared exactly, and a program's id may be an applicant's too.
   odd_programs = [program("", 0, 0, 0), program("law", 1, 1, 0), program("Law", 1, 0, 1)]
