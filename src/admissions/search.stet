@@ -44,6 +44,7 @@ pub fn lowest_cutoffs(market: Market, policy: Policy) -> List<Whole> {
     search.make_room(market, policy, program)
   }
 
+  // Nobody is waiting now, so everyone is held where these cutoffs place them.
   prove search.seats == seats_under(market, search.cutoffs)
   prove every at, capacity in market.capacities {
     is_within_capacity(search.seats, policy, at, capacity)

@@ -22,11 +22,6 @@ proof fn cutoff_is_needed(
 
   if cutoffs[program] > 0 and turned_away(round, placements, program, cutoffs[program] - 1) == 0 {
     spec lower = cutoffs.with_item_at(program, cutoffs[program] - 1)
-    prove every at, choices in round.market.choices {
-      seat(choices, lower) == seat(choices, cutoffs)
-    }
-
     prove seats_under(round.market, lower) == seats_under(round.market, cutoffs)
-    prove is_feasible(round.market, ties, lower)
   }
 }

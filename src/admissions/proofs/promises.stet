@@ -35,16 +35,6 @@ proof fn offers_match_seats(
       }
   }
 
-  prove every at, placed in placements {
-    if placed.offer is some(offer) {
-      seats[at] is some(choice)
-        and choice.score == offer.score
-        and (choice.program == program) == (offer.program == round.programs[program].id)
-    } else {
-      seats[at] is none
-    }
-  }
-
   prove every n in 0..=seats.size {
     scores_offered(placements[..n], round.programs[program].id)
       == scores_seated(seats[..n], program)
@@ -58,8 +48,8 @@ proof fn offers_match_seats(
   }
 }
 
-// One point off a cutoff lets in just the best group that it turned away, and the other programs
-// can only lose people. Those cutoffs are too low to fit, so it's this program that overflows.
+// One point off a program's cutoff lets in just the best group that it turned away, and that's
+// enough to overflow it.
 proof fn next_group_overflows(
   round: Round,
   ties: Policy,
@@ -89,16 +79,8 @@ proof fn next_group_overflows(
     }
   }
 
-  prove every at, capacity in round.market.capacities {
-    at == program or is_within_capacity(later, ties, at, capacity)
-  }
-
+  // The lower cutoffs can't fit, and no other program has gained anyone.
   prove not is_feasible(round.market, ties, lower)
   prove not is_within_capacity(later, ties, program, round.market.capacities[program])
-  prove every n in 0..=seats.size {
-    admitted(later[..n], program)
-      <= admitted(seats[..n], program) + turned_away(round, placements[..n], program, score)
-  }
-
   prove admitted(later, program) <= admitted(seats, program) + group
 }
