@@ -19,6 +19,8 @@
 5. My score is exactly the sum of each weight times my result. It's never rounded or wrapped.
 6. The comparison names exactly those who get a better choice when ties are admitted, and nobody
    gets a worse one.
+7. A round with no mistake always gets an answer, and a round with one never does.
+8. The figures that are published beside a cutoff agree with the published offers.
 
 ## Other rules
 - A place that's left empty by a rejected tie isn't offered to anyone with a lower score.
@@ -28,6 +30,7 @@
 - An exam whose weight is 0 needs no result, and a result that no chosen program weights is ignored.
 - An applicant may have no choices, and is then unplaced. A program with no weights scores everyone
   0, so they're all one tie.
+- A number in the JSON can't have a point or an exponent, even `90.0`, and no field may be left out.
 - A score above 9,223,372,036,854,775,806 refuses the round. Scores are printed exactly, so a site
   that parses them as floats should keep them under 2^53.
 - `--ties` has no default, since the policy decides who gets in.

@@ -53,24 +53,55 @@ The library is src/admissions/, which does no input or output.
 
 ## What's proved
 
-For every round that the library accepts and every answer that it returns:
+These hold for the library's three calls, on every input and under both policies.
 
+**The round** ([round.stet](src/admissions/round.stet))
+
+- A round is accepted exactly when no id is used twice, every choice names a program, nobody
+  repeats a choice, and every choice can be scored: no needed result is missing, and the sum fits.
+- A refusal names a mistake that the round really has, with the right applicant, program and exam.
 - Each score is exactly the sum of that program's weights times the applicant's results.
+
+**The outcome** ([outcome.stet](src/admissions/outcome.stet),
+[promises.stet](src/admissions/promises.stet))
+
 - Everyone is placed in their highest choice whose published cutoff they meet, and is unplaced only
-  if they meet none. So equal scores at a program both clear its cutoff or both miss it.
-- Under `reject`, no program has more people than places. Under `admit`, nobody gets into a program
-  that higher scores have already filled, so only its last tied group can overflow.
-- No other cutoffs that keep to that rule are lower at any program, and the search for them ends.
-- Each program's `admitted` is the number of people that the cutoffs place there.
-- Admitting ties never raises a cutoff or gives anyone a worse place. `gains` has exactly the
-  applicants whose offer differs between the policies.
+  if they meet none.
+- If someone is offered a program, everyone who chose it and has an equal or higher score there is
+  offered it too, or a choice that they ranked higher. So a tie is never split.
+- Under `reject`, no program makes more offers than it has places. Under `admit`, nobody gets into a
+  program that higher scores have already filled, so only its last tied group can overflow.
+- No other cutoffs that keep to that rule are lower at any program.
+- A program that turned anyone away has no empty places, unless the policy is `reject` and the best
+  of those people are a tied group that's too large for them.
+- Each cutoff is one point above the best score that the program turned away, or 0 if it turned
+  nobody away.
+- Every program is listed with its own `capacity`. Its `admitted`, `lowest_admitted`,
+  `empty_places` and `over_capacity` agree with the published offers, and `ties` is the policy that
+  was asked for.
+
+**The comparison** ([comparison.stet](src/admissions/comparison.stet))
+
+- Admitting ties never raises a cutoff or gives anyone a worse place.
+- `gains` has exactly the applicants whose offer differs between the policies, and the two lists of
+  programs are those that `place` gives.
+
+**There's always an answer.** `Round`, `place` and `compare` end, and never crash, unless memory
+runs out. `place` and `compare` can't refuse a round that `Round` accepted.
+
+The proofs start at the lists that `Round` is given, and stop at the values that the library
+returns. They rely on the claims of Stet's standard library, and say nothing about time or memory.
 
 ## What's only tested
 
-- Which rounds are refused and which are accepted, and the messages.
-- A program's reported `capacity`, `lowest_admitted`, `empty_places` and `over_capacity`.
-- Reading and writing JSON, the command line, and speed.
-- That the library doesn't crash. Its indexes and sums are checked at run time where needed.
+- All of the command: its options and exit codes, reading and writing JSON, and that it prints what
+  the library returned and doesn't crash.
+- The wording of a refusal, and that it's about the first of several mistakes.
+- That the order of the programs and applicants changes nobody's place.
+- That large rounds finish. The time and memory above were measured by hand.
+
+That no result, weight or capacity is negative is checked at run time. The command refuses such a
+file. The library's types can't hold such a number, so a caller that builds one panics.
 
 The tests also compare the cutoffs with two slow models, and test/large.py checks the built
 program's whole output on rounds of 50,000 applicants. [NOTES.md](NOTES.md) has the decisions that
