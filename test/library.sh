@@ -1,0 +1,44 @@
+#!/bin/sh
+# Adds the library to a new project, as an admissions site would, and calls it from there.
+set -eu
+
+library=$(cd "$(dirname "$0")/.." && pwd)
+stet new site tool empty
+cd site
+stet add "$library" uni/admissions
+
+cat > src/main.stet <<'END'
+import json
+import uni/admissions { Applicant, Gain, Intake, Offer, Policy, Problem, Program, Round }
+
+fn applicant(id: Str, choice: Str) -> Applicant {
+  Applicant { id, results: Map.of_pairs([("essay", 70)]), choices: [choice] }
+}
+
+fn explain(problem: Problem) -> Text {
+  if problem is :unknown_program(who, _) { "ask {who} to choose again" } else { "{problem}" }
+}
+
+fn main() {
+  law = Program { id: "law", capacity: 1, weights: Map.of_pairs([("essay", 2)]) }
+  round = Round([law], [applicant("ann", "law"), applicant("bo", "law")])
+  for ties in Policy.all {
+    outcome = admissions.place(round, ties)
+    intake: Intake = outcome.programs[0]
+    offer: Offer? = outcome.placements[0].offer
+    Console.print("{ties}: cutoff {intake.cutoff}, ann gets {offer?.program else "nothing"}")
+  }
+
+  gain: Gain = admissions.compare(round).gains[1]
+  Console.print(json.encode(gain))
+  _ = Round([law], [applicant("cy", "art")]) catch problem { Console.print(explain(problem)) }
+}
+END
+
+stet run > printed
+diff - printed <<'END'
+reject: cutoff 141, ann gets nothing
+admit: cutoff 0, ann gets law
+{"applicant":"bo","if_rejected":null,"if_admitted":{"program":"law","choice":1,"score":140}}
+ask cy to choose again
+END
