@@ -1,7 +1,5 @@
 // Calls the library directly: two applicants tie for a program's only place.
-import /src/admissions/comparison { compare }
-import /src/admissions/outcome { place }
-import /src/admissions/round { Applicant, Program, Round }
+import admissions { Applicant, Program, Round, compare, place }
 
 fn main() {
   law = Program { id: "law", capacity: 1, weights: Map.of_pairs([("essay", 2)]) }

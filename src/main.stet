@@ -2,14 +2,11 @@
 // cutoffs compare FILE
 //
 // Reads a round of admissions as JSON, passes it to the library, and prints the answer as JSON.
+import admissions { Applicant, Policy, Program, Round, compare, place }
 import cli
 import io
 import json { Json }
 import system
-import ./admissions/comparison { compare }
-import ./admissions/outcome { place }
-import ./admissions/round { Applicant, Program, Round }
-import ./admissions/ties { Policy }
 
 // Finds admission cutoffs that never separate applicants with equal scores.
 type Command =

@@ -1,8 +1,6 @@
 // These tests run the real main on a simulated machine.
+import admissions { Comparison, Outcome, Whole }
 import server/scenarios { CommandResult, run_command }
-import ./admissions/comparison { Comparison }
-import ./admissions/outcome { Outcome }
-import ./admissions/scores { Whole }
 
 const example: Str = embed "../examples/round.json"
 
