@@ -42,8 +42,11 @@ A million applicants with ten choices each, among 10,000 programs, took about 10
 
 ## The library
 
-The library is src/admissions/, which does no input or output.
-[examples/library.stet](examples/library.stet) is a whole program that uses it.
+To use it in another Stet project, run `stet add DIR uni/admissions` there, where DIR is this
+folder, and write `import uni/admissions`. Any scope will do in place of `uni`.
+
+The library does no input or output. [admissions.stet](admissions.stet) lists its types and calls,
+and [examples/library.stet](examples/library.stet) is a whole program that uses it.
 
 | Call | What it does |
 |-|-|

@@ -38,7 +38,7 @@ pub Problem is Shown {
 pub type Round {
   pub readonly programs: List<Program>,
   pub readonly applicants: List<Applicant>,
-  pub readonly market: Market,
+  internal readonly market: Market,
 }
   // **The round as given.** The numbers that the search uses are the caller's capacities and
   // choices, in the caller's order, with exact scores.
