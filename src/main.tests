@@ -162,3 +162,16 @@ test "a missing file or policy exits with 2" with scenarios {
     expect run_command("place round.json --ties lottery").exit_code == 2
   })
 }
+
+test "a second policy is refused, and never replaces the first" with scenarios {
+  first = each(Policy.all)
+  second = each(Policy.all)
+  arguments = each(
+    "place round.json --ties {first.name} --ties {second.name}",
+    "place --ties={first.name} round.json --ties={second.name}",
+  )
+  with_tool(() => {
+    expect run_command(arguments)
+      == CommandResult { exit_code: 2, stderr: "cutoffs: --ties was given twice (see --help)\n" }
+  })
+}
