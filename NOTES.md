@@ -33,5 +33,5 @@
 - A number in the JSON can't have a point or an exponent, even `90.0`, and no field may be left out.
 - A score above 9,223,372,036,854,775,806 refuses the round. Scores are printed exactly, so a site
   that parses them as floats should keep them under 2^53.
-- `--ties` has no default, since the policy decides who gets in.
+- `--ties` has to be given exactly once, since the policy decides who gets in.
 - The order of the programs and applicants in the input changes nobody's place.

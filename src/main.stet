@@ -40,7 +40,8 @@ fn report(exit_code: u8, message: Str) -> u8 {
 }
 
 fn main() -> u8 {
-  command = cli.read<Command>("cutoffs") catch e { return cli.report(e) }
+  // The policy decides who gets in, so a second one mustn't quietly replace the first.
+  command = cli.read<Command>("cutoffs", reject_repeats: true) catch e { return cli.report(e) }
   output = answer(command) catch e {
     return report(if e is io.Error(_) { 2 } else { 1 }, "{e}")
   }
