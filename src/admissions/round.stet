@@ -51,9 +51,14 @@ pub type Round {
   // However a round is made, it has no mistake.
   claim is_valid(@programs, @applicants)
 
+// A score fits if a cutoff can be set above it. This doesn't use the code's own `max_score`, so
+// that lowering that limit can't go unnoticed.
+spec fn score_fits(applicant: Applicant, program: Program) -> Bool {
+  exact_score(program.weights, applicant.results) < Int.max_value()
+}
+
 spec fn can_be_scored(applicant: Applicant, program: Program) -> Bool {
-  has_needed_results(program.weights, applicant.results)
-    and exact_score(program.weights, applicant.results) <= max_score
+  has_needed_results(program.weights, applicant.results) and score_fits(applicant, program)
 }
 
 spec fn has_valid_choices(applicant: Applicant, programs: [Program]) -> Bool {
@@ -104,9 +109,7 @@ spec fn has_bad_choice(applicant: Applicant, programs: [Program], problem: Probl
       }
     :score_too_large(who, id) => applicant.id == who
       and applicant.choices.has(id)
-      and any program in programs {
-        program.id == id and exact_score(program.weights, applicant.results) > max_score
-      }
+      and any program in programs { program.id == id and not score_fits(applicant, program) }
   }
 }
 
