@@ -9,6 +9,16 @@
   result or a misspelled exam cost someone a place unnoticed.
 - **Is the tie policy set for each program?** No. One policy applies to the whole round.
 - **Can a whole number be negative?** No. Results, weights and capacities start at 0.
+- **Should a program with no weights, or only weights of 0, be refused?** It's accepted, as an open
+  course might be, and scores everyone 0, so they're all one tie. But if its weights were just
+  forgotten and it's oversubscribed, it takes everyone under `admit` and nobody under `reject`, with
+  no warning. The alternative is to refuse the round.
+- **Is `90.0` a whole number?** No. A number in the JSON can't have a point or an exponent, so a
+  file from a tool that writes every number as a float is refused. The alternative is to accept it
+  when its value is exactly whole.
+- **Does the site need scores above 2^53?** They're printed exactly, as JSON numbers. A site that
+  reads them as floats, as JavaScript does, would round them, and could show a rejected applicant as
+  meeting the cutoff. The alternatives are to refuse such scores, or to print scores as text.
 
 ## Rules that must always hold
 1. If someone with my score clears a program's cutoff, so do I.
@@ -28,10 +38,7 @@
 - A round is also refused if an id is used twice, a choice is repeated or names no program, or the
   JSON has a field that we don't know. Ids and exam names are compared exactly, including case.
 - An exam whose weight is 0 needs no result, and a result that no chosen program weights is ignored.
-- An applicant may have no choices, and is then unplaced. A program with no weights scores everyone
-  0, so they're all one tie.
-- A number in the JSON can't have a point or an exponent, even `90.0`, and no field may be left out.
-- A score above 9,223,372,036,854,775,806 refuses the round. Scores are printed exactly, so a site
-  that parses them as floats should keep them under 2^53.
+- An applicant may have no choices, and is then unplaced.
+- No field of the JSON may be left out.
 - `--ties` has to be given exactly once, since the policy decides who gets in.
 - The order of the programs and applicants in the input changes nobody's place.

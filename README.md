@@ -36,7 +36,7 @@ Both commands print JSON, with programs and applicants in the input's order.
   `programs_if_admitted` have each program's figures.
 
 It exits with 1 if the round has a mistake, and then prints only the first one, on standard error.
-It exits with 2 for a wrong option or an unreadable file, and with 3 if the output was lost.
+It exits with 2 for a wrong option or an unreadable file, and with 3 if its answer was lost.
 
 A million applicants with ten choices each, among 10,000 programs, took about 10 s and 1.4 GB.
 
@@ -61,7 +61,8 @@ These hold for the library's three calls, on every input and under both policies
 **The round** ([round.stet](src/admissions/round.stet))
 
 - A round is accepted exactly when no id is used twice, every choice names a program, nobody
-  repeats a choice, and every choice can be scored: no needed result is missing, and the sum fits.
+  repeats a choice, no needed result is missing, and no choice scores above
+  9,223,372,036,854,775,806.
 - A refusal names a mistake that the round really has, with the right applicant, program and exam.
 - Each score is exactly the sum of that program's weights times the applicant's results.
 
@@ -99,6 +100,7 @@ returns. They rely on the claims of Stet's standard library, and say nothing abo
 
 - All of the command: its options and exit codes, reading and writing JSON, and that it prints what
   the library returned and doesn't crash.
+- That another project can add the library and call it.
 - The wording of a refusal, and that it's about the first of several mistakes.
 - That the order of the programs and applicants changes nobody's place.
 - That large rounds finish. The time and memory above were measured by hand.
