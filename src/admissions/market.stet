@@ -6,10 +6,15 @@ import ./scores { Score, Whole }
 pub data Application { program: Size, score: Score }
 
 // `choices` has a list for each applicant, with their favorite first.
-pub data Market { capacities: List<Whole>, choices: List<List<Application>> }
-  where every ranked in choices {
-    every choice in ranked { choice.program < capacities.size }
-  }
+pub data Market {
+  capacities: List<Whole>,
+  minimum_scores: List<Whole>,
+  choices: List<List<Application>>,
+}
+  where minimum_scores.size == capacities.size,
+    every ranked in choices {
+      every choice in ranked { choice.program < capacities.size }
+    }
 
 pub spec fn meets_cutoff(choice: Application, cutoffs: [Whole]) -> Bool {
   choice.program < cutoffs.size and choice.score >= cutoffs[choice.program]

@@ -16,7 +16,7 @@ pub data Placement { applicant: Text, offer: Offer? }
 pub data Intake {
   program: Text,
   capacity: Whole,
-  cutoff: Whole,  // one point above the best score that was turned away, or 0 if none was
+  cutoff: Whole,  // the minimum score, or one point above the best score turned away if that's more
   lowest_admitted: Score?,
   admitted: Size,
   empty_places: Whole,
@@ -97,14 +97,18 @@ pub spec fn turned_away(round: Round, placements: [Placement], program: Int, sco
 }
 
 pub fn place(round: Round, ties: Policy) -> Outcome {
-  // **Published cutoffs.** They're the lowest that keep every program within its capacity.
+  // **Published cutoffs.** They're the lowest that keep every program to its minimum score and
+  // within its capacity.
   claim is_feasible(round.market, ties, result.cutoffs())
   claim is_lower_bound(round.market, ties, result.cutoffs())
 
-  // **The number that's published.** It's one point above the best score that the program turned
-  // away, or 0 if it turned nobody away.
+  // **The number that's published.** It's the greater of the program's minimum score and one point
+  // above the best score that it turned away, or just the minimum if it turned none away.
   claim every at, listed in result.programs {
-    (listed.cutoff == 0 or turned_away(round, result.placements, at, listed.cutoff - 1) > 0)
+    minimum = round.programs[at].minimum_score
+    (listed.cutoff == minimum
+        or listed.cutoff > minimum
+          and turned_away(round, result.placements, at, listed.cutoff - 1) > 0)
       and every score: Score {
         if turned_away(round, result.placements, at, score) > 0 { score < listed.cutoff }
       }
@@ -159,7 +163,7 @@ pub fn place(round: Round, ties: Policy) -> Outcome {
   programs = List.filled_by(cutoffs.size, at => intake(round.programs[at], cutoffs[at], scores[at]))
   prove programs.map(listed => listed.cutoff) == cutoffs
   prove every at, cutoff in cutoffs {
-    cutoff == 0 or turned_away(round, placements, at, cutoff - 1) > 0
+    cutoff == round.market.minimum_scores[at] or turned_away(round, placements, at, cutoff - 1) > 0
   } by {
     cutoff_is_needed(round, ties, cutoffs, placements, at)
   }

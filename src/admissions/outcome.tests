@@ -1,4 +1,5 @@
 import random
+import ./round { Program }
 import ./samples { applicant, crowded_round, program, tied_round }
 
 test "rejecting a tie leaves a place empty, and it isn't offered to a lower score" {
@@ -50,6 +51,21 @@ test "a cutoff only counts those who were turned away, even with a score of 0" {
     ],
   )
   expect place(round, each(Policy.all)).programs.map(listed => listed.cutoff) == [0, 1]
+}
+
+test "a minimum score holds even if places stay empty" {
+  art = Program { ..program("art", 3, 0, 1), minimum_score: 60 }
+  round = Round([art], [applicant("ann", 0, 60, ["art"]), applicant("bo", 0, 59, ["art"])])
+  outcome = place(round, each(Policy.all))
+  listed = outcome.programs[0]
+  expect listed.cutoff == 60 and listed.admitted == 1 and listed.empty_places == 2
+  expect outcome.placements.map(placed => placed.offer?.score) == [60, none]
+}
+
+test "a minimum score is published even if nobody applies, or nobody could reach it" {
+  minimum_score: Whole = each(60, Int.max_value())
+  round = Round([Program { ..program("art", 3, 0, 1), minimum_score }], [])
+  expect place(round, each(Policy.all)).programs[0].cutoff == minimum_score
 }
 
 test "an empty round has an empty outcome" {

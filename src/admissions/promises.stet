@@ -51,20 +51,22 @@ pub proof fn only_a_final_tie_overflows(round: Round, ties: Policy, program: Siz
   }
 }
 
-// **No place is wasted.** A program only turns people away if it's full, or if ties are rejected
-// and the best of them are a tied group that's too large for its empty places.
+// **No place is wasted.** A program only turns away people who reach its minimum score if it's
+// full, or if ties are rejected and the best of them are a tied group that's too large for its
+// empty places.
 pub proof fn no_place_is_wasted(round: Round, ties: Policy, program: Size) {
   require program < round.programs.size
 
+  spec minimum = round.programs[program].minimum_score
   claim if place(round, ties) returns outcome {
     listed = outcome.programs[program]
-    listed.cutoff == 0
+    listed.cutoff == minimum
       or listed.empty_places == 0
       or ties is :reject
         and turned_away(round, outcome.placements, program, listed.cutoff - 1) > listed.empty_places
   }
 
-  if place(round, ties) returns outcome and outcome.programs[program].cutoff > 0 {
+  if place(round, ties) returns outcome and outcome.programs[program].cutoff > minimum {
     next_group_overflows(round, ties, outcome.cutoffs(), outcome.placements, program)
   }
 }

@@ -5,7 +5,7 @@ import ./scores {
   ByExam, Whole, exact_score, has_needed_results, lacks_result, max_score, weighted_score,
 }
 
-pub data Program is Json { id: Text, capacity: Whole, weights: ByExam }
+pub data Program is Json { id: Text, capacity: Whole, weights: ByExam, minimum_score: Whole = 0 }
 
 // `choices` has the ids of programs, with the favorite first.
 pub data Applicant is Json { id: Text, results: ByExam, choices: List<Text> }
@@ -40,9 +40,10 @@ pub type Round {
   pub readonly applicants: List<Applicant>,
   internal readonly market: Market,
 }
-  // **The round as given.** The numbers that the search uses are the caller's capacities and
-  // choices, in the caller's order, with exact scores.
+  // **The round as given.** The numbers that the search uses are the caller's capacities,
+  // minimum scores and choices, in the caller's order, with exact scores.
   claim @market.capacities == @programs.map(program => program.capacity)
+  claim @market.minimum_scores == @programs.map(program => program.minimum_score)
   claim @market.choices.size == @applicants.size
   claim every at, applicant in @applicants {
     are_choices_of(applicant, @programs, @market.choices[at])
@@ -140,7 +141,12 @@ pub fn Round.new(take programs: List<Program>, take applicants: List<Applicant>)
     choices.push(scored_choices(applicant, programs, positions))
   }
 
-  market = Market { capacities: programs.map(program => program.capacity), choices }
+  market = Market {
+    capacities: programs.map(program => program.capacity),
+    minimum_scores: programs.map(program => program.minimum_score),
+    choices,
+  }
+
   Round { programs, applicants, market }
 }
 

@@ -1,9 +1,10 @@
 // Finds the lowest cutoffs that a tie policy allows.
 //
-// Every cutoff starts at 0. Each waiting applicant moves down their list to the first cutoff that
-// they meet, and that program holds them. If it then has no room for its last tied group, its
-// cutoff rises just above their score, and they all wait again. Cutoffs never fall, so nobody tries
-// a choice twice, and the time is close to linear in the total number of choices.
+// Every cutoff starts at its program's minimum score. Each waiting applicant moves down their list
+// to the first cutoff that they meet, and that program holds them. If it then has no room for its
+// last tied group, its cutoff rises just above their score, and they all wait again. Cutoffs never
+// fall, so nobody tries a choice twice, and the time is close to linear in the total number of
+// choices.
 part proofs/search
 
 import ./market { Application, Market, meets_cutoff, seat }
@@ -24,7 +25,8 @@ type Search {
 
 // Returns a cutoff for each program.
 pub fn lowest_cutoffs(market: Market, policy: Policy) -> List<Whole> {
-  // **Capacity.** Only a final tie ever overflows a program, and only under `admit`.
+  // **Minimums and capacity.** No cutoff is below its minimum score. Only a final tie ever
+  // overflows a program, and only under `admit`.
   claim is_feasible(market, policy, result)
 
   // **Lowest cutoffs.** No other cutoffs that fit are lower, at any program.
@@ -57,11 +59,11 @@ pub fn lowest_cutoffs(market: Market, policy: Policy) -> List<Whole> {
 
 fn Search.new(market: Market) -> Search {
   claim result.is_sound(market, result.waiting)
-  claim every cutoff in result.cutoffs { cutoff == 0 }
+  claim result.cutoffs == market.minimum_scores
   claim every pool in result.pools { pool.last_tie() is none }
 
   search = Search {
-    cutoffs: List.filled(market.capacities.size, 0),
+    cutoffs: market.minimum_scores,
     pools: List.filled(market.capacities.size, Pool.new()),
     ranks: List.filled(market.choices.size, 0),
     waiting: List.filled_by(market.choices.size, applicant => applicant),

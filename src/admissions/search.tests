@@ -4,7 +4,7 @@ import ./market { Application }
 // Each choice is written as (program, score).
 fn market_of(capacities: List<Whole>, lists: List<List<(Size, Score)>>) -> Market {
   choices = lists.map(list => list.map(((program, score)) => Application { program, score }))
-  Market { capacities, choices }
+  Market { capacities, minimum_scores: List.filled(capacities.size, 0), choices }
 }
 
 fn one_program(capacity: Whole, scores: [Score]) -> Market {
@@ -33,6 +33,14 @@ test "a program with no places admits nobody" {
 test "a cutoff can rise above the highest possible score" {
   top = scores.max_score
   expect lowest_cutoffs(one_program(1, [top, top]), :reject) == [Int.max_value()]
+}
+
+test "a cutoff is the greater of the minimum score and what the capacity needs" {
+  market = one_program(1, [70, 90])
+  policy = each(Policy.all)
+  expect lowest_cutoffs(Market { ..market, minimum_scores: [70] }, policy) == [71]
+  expect lowest_cutoffs(Market { ..market, minimum_scores: [72] }, policy) == [72]
+  expect lowest_cutoffs(Market { ..market, minimum_scores: [99] }, policy) == [99]
 }
 
 test "a rejected group pushes others out of its next choice" {
@@ -67,17 +75,20 @@ type OneOfThree = Int where 0 <= it <= 2
 
 test "the cutoffs are the lowest of all that fit, in a small world" (
   capacities: [Small; 3],
+  minimums: [Small; 3],
   lists: List<List<(OneOfThree, Small)>>,
   policy: Policy,
 ) {
-  market = market_of(
+  open = market_of(
     capacities.map(capacity => capacity),
     lists.map(list => list.map(((program, score)) => (program, score))),
   )
+  market = each(open, Market { ..open, minimum_scores: minimums.map(minimum => minimum) })
   found = lowest_cutoffs(market, policy)
   var is_among_those_that_fit = false
   for n in 0..125 {
     cutoffs: List<Whole> = [n % 5, n / 5 % 5, n / 25]
+    if [0, 1, 2].any(p => cutoffs[p] < market.minimum_scores[p]) { continue }
     if [0, 1, 2].any(
       p => model_overflows(model_intake(market, cutoffs, p), policy, capacities[p])
     ) {
@@ -91,14 +102,15 @@ test "the cutoffs are the lowest of all that fit, in a small world" (
   expect is_among_those_that_fit
 }
 
-// Raises each overflowing program's cutoff by one point at a time.
+// Raises each cutoff by one point at a time, while it's below its minimum or its program overflows.
 fn model_cutoffs(market: Market, policy: Policy) -> List<Whole> {
   var cutoffs: List<Whole> = List.filled(market.capacities.size, 0)
   loop {
     before = copy cutoffs
     for program, capacity in market.capacities {
       intake = model_intake(market, before, program)
-      if model_overflows(intake, policy, capacity) { cutoffs[program] += 1 }
+      is_too_low = before[program] < market.minimum_scores[program]
+      if is_too_low or model_overflows(intake, policy, capacity) { cutoffs[program] += 1 }
     }
 
     if cutoffs == before { return cutoffs }
@@ -110,7 +122,8 @@ test "a crowded round matches a model that raises cutoffs point by point" {
   capacities: List<Whole> = List.filled_by(8, _ => rng.below(15))
   lists: List<List<(Size, Score)>> =
     List.filled_by(120, _ => List.filled_by(rng.below(6), _ => (rng.below(8), rng.below(25))))
-  market = market_of(capacities, lists)
+  open = market_of(capacities, lists)
+  market = each(open, Market { ..open, minimum_scores: List.filled_by(8, _ => rng.below(27)) })
   policy = each(Policy.all)
   expect lowest_cutoffs(market, policy) == model_cutoffs(market, policy)
 }

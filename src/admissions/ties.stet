@@ -48,9 +48,10 @@ pub spec fn is_within_capacity(
   }
 }
 
-// Whether these cutoffs keep every program within what the policy allows.
+// Whether these cutoffs are at least the minimum scores, and keep every program within what the
+// policy allows.
 pub spec fn is_feasible(market: Market, policy: Policy, cutoffs: [Whole]) -> Bool {
-  cutoffs.size == market.capacities.size and every program, capacity in market.capacities {
+  is_at_most(market.minimum_scores, cutoffs) and every program, capacity in market.capacities {
     is_within_capacity(seats_under(market, cutoffs), policy, program, capacity)
   }
 }

@@ -1,8 +1,8 @@
 // Why the published outcome keeps its claims. None of this is built.
 part of outcome
 
-// If nobody was turned away just below a cutoff, then one point less would seat everyone as before,
-// and so it wasn't the lowest.
+// If a cutoff is above its minimum and nobody was turned away just below it, then one point less
+// would seat everyone as before, and so it wasn't the lowest.
 proof fn cutoff_is_needed(
   round: Round,
   ties: Policy,
@@ -18,9 +18,12 @@ proof fn cutoff_is_needed(
     is_placed_by(placed, round.applicants[at], round.market.choices[at], cutoffs)
   }
 
-  claim cutoffs[program] == 0 or turned_away(round, placements, program, cutoffs[program] - 1) > 0
+  spec minimum = round.market.minimum_scores[program]
+  claim cutoffs[program] == minimum
+    or turned_away(round, placements, program, cutoffs[program] - 1) > 0
 
-  if cutoffs[program] > 0 and turned_away(round, placements, program, cutoffs[program] - 1) == 0 {
+  if cutoffs[program] > minimum
+      and turned_away(round, placements, program, cutoffs[program] - 1) == 0 {
     spec lower = cutoffs.with_item_at(program, cutoffs[program] - 1)
     prove seats_under(round.market, lower) == seats_under(round.market, cutoffs)
   }

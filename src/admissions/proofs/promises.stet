@@ -58,7 +58,8 @@ proof fn next_group_overflows(
   program: Size,
 ) {
   require is_feasible(round.market, ties, cutoffs), is_lower_bound(round.market, ties, cutoffs)
-  require program < cutoffs.size, cutoffs[program] > 0, placements.size == round.applicants.size
+  require program < cutoffs.size, cutoffs[program] > round.market.minimum_scores[program]
+  require placements.size == round.applicants.size
   require every at, placed in placements {
     is_placed_by(placed, round.applicants[at], round.market.choices[at], cutoffs)
   }

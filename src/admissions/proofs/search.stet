@@ -48,7 +48,7 @@ spec fn is_on_track(
 }
 
 spec fn Search.is_sound(self, market: Market, waiting: [Size]) -> Bool {
-  @cutoffs.size == market.capacities.size
+  is_at_most(market.minimum_scores, @cutoffs)
     and @pools.size == market.capacities.size
     and @ranks.size == market.choices.size
     and @seats.size == market.choices.size
