@@ -2,8 +2,12 @@
 // Programs and applicants are known here by their positions.
 import ./scores { Score, Whole }
 
-// One of an applicant's choices, with their score by that program's weights.
-pub data Application { program: Size, score: Score }
+// One of an applicant's choices, with their score by that program's weights. It has no score if
+// they're ineligible there, and then it meets no cutoff.
+pub data Application { program: Size, score: Score? }
+
+// A choice that an applicant got.
+pub data Seat { program: Size, score: Score }
 
 // `choices` has a list for each applicant, with their favorite first.
 pub data Market {
@@ -17,12 +21,13 @@ pub data Market {
     }
 
 pub spec fn meets_cutoff(choice: Application, cutoffs: [Whole]) -> Bool {
-  choice.program < cutoffs.size and choice.score >= cutoffs[choice.program]
+  choice.program < cutoffs.size and choice.score is some(score) and score >= cutoffs[choice.program]
 }
 
 // The choice that an applicant gets under these cutoffs.
-pub spec fn seat(choices: [Application], cutoffs: [Whole]) -> Application? {
-  choices[try choices.find_where(choice => meets_cutoff(choice, cutoffs))]
+pub spec fn seat(choices: [Application], cutoffs: [Whole]) -> Seat? {
+  choice = choices[try choices.find_where(choice => meets_cutoff(choice, cutoffs))]
+  Seat { program: choice.program, score: try choice.score }
 }
 
 // Returns the position of the applicant's highest choice whose cutoff they meet.
@@ -31,7 +36,7 @@ pub fn placement(choices: [Application], cutoffs: [Whole]) -> Size? {
   claim if result is some(rank) { rank < choices.size and meets_cutoff(choices[rank], cutoffs) }
   claim every rank in 0..(result else choices.size) { not meets_cutoff(choices[rank], cutoffs) }
 
-  choices.find_where(choice => choice.score >= cutoffs[choice.program])
+  choices.find_where(choice => choice.score is some(score) and score >= cutoffs[choice.program])
 }
 
 // **Ties stay together.** If one of two applicants with equal scores is placed at a program, the

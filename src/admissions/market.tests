@@ -12,3 +12,9 @@ test "an applicant is never placed at a program that they didn't choose" {
   expect placement(choices, [51, 0, 71]) is none
   expect placement([], [0, 0, 0]) is none
 }
+
+test "a choice with no score is passed over, even if its cutoff is 0" {
+  ineligible = Application { program: 1, score: none }
+  expect placement([ineligible] + choices, [0, 0, 0]) == 1
+  expect placement([ineligible], [0, 0, 0]) is none
+}

@@ -151,8 +151,9 @@ pub fn place(round: Round, ties: Policy) -> Outcome {
     var offer: Offer? = none
     if placement(choices, cutoffs) is some(rank) {
       choice = choices[rank]
-      scores[choice.program].push(choice.score)
-      offer = Offer { program: applicant.choices[rank], choice: rank + 1, score: choice.score }
+      score = choice.score else panic("only a choice with a score meets a cutoff")
+      scores[choice.program].push(score)
+      offer = Offer { program: applicant.choices[rank], choice: rank + 1, score }
     }
 
     prove seats[at] == seat(choices, cutoffs)

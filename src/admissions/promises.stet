@@ -2,7 +2,7 @@
 // claims read the round as it was given and the offers as they're published.
 part proofs/promises
 
-import ./market { Application }
+import ./market { Seat }
 import ./outcome { Placement, is_placed_by, place, scores_offered, turned_away, was_turned_away }
 import ./round { Round }
 import ./scores { Score, Whole, exact_score }

@@ -7,7 +7,7 @@
 // choices.
 part proofs/search
 
-import ./market { Application, Market, meets_cutoff, seat }
+import ./market { Application, Market, Seat, meets_cutoff, seat }
 import ./pool { LastTie, Pool }
 import ./scores { Score, Whole }
 import ./ties {
@@ -20,7 +20,7 @@ type Search {
   pools: List<Pool>,  // for each program
   ranks: List<Size>,  // for each applicant, how many of their choices they've given up on
   waiting: List<Size>,  // the applicants who have to look for a place
-  seats: ProofOnly<List<Application?>>,  // for each applicant, the choice that's holding them
+  seats: ProofOnly<List<Seat?>>,  // for each applicant, the choice that's holding them
 }
 
 // Returns a cutoff for each program.
@@ -86,12 +86,13 @@ fn Search.apply(edit self, market: Market, applicant: Size) -> Size? {
   choices = market.choices[applicant]
   for rank in @ranks[applicant]..choices.size {
     choice = choices[rank]
-    if choice.score >= @cutoffs[choice.program] {
+    if choice.score is some(score) and score >= @cutoffs[choice.program] {
       @ranks[applicant] = rank
-      @pools[choice.program].add(applicant, choice.score)
-      @seats = proof_only(@seats.with_item_at(applicant, choice))
+      @pools[choice.program].add(applicant, score)
+      spec held = Seat { program: choice.program, score }
+      @seats = proof_only(@seats.with_item_at(applicant, held))
       prove every at, pool in @pools { mirrors(pool, @seats, at) } by {
-        joining_keeps_mirror((old @pools)[at], pool, old @seats, at, applicant, choice)
+        joining_keeps_mirror((old @pools)[at], pool, old @seats, at, applicant, held)
       }
 
       return choice.program

@@ -1,13 +1,13 @@
 import random
 import ./market { Application }
 
-// Each choice is written as (program, score).
-fn market_of(capacities: List<Whole>, lists: List<List<(Size, Score)>>) -> Market {
+// Each choice is written as (program, score), with no score if it's ineligible.
+fn market_of(capacities: List<Whole>, lists: List<List<(Size, Score?)>>) -> Market {
   choices = lists.map(list => list.map(((program, score)) => Application { program, score }))
   Market { capacities, minimum_scores: List.filled(capacities.size, 0), choices }
 }
 
-fn one_program(capacity: Whole, scores: [Score]) -> Market {
+fn one_program(capacity: Whole, scores: [Score?]) -> Market {
   market_of([capacity], scores.map(score => [(0, score)]))
 }
 
@@ -43,6 +43,11 @@ test "a cutoff is the greater of the minimum score and what the capacity needs" 
   expect lowest_cutoffs(Market { ..market, minimum_scores: [99] }, policy) == [99]
 }
 
+test "choices with no score make no tie, take no place and move no cutoff" {
+  expect lowest_cutoffs(one_program(1, [none, 0, none]), each(Policy.all)) == [0]
+  expect lowest_cutoffs(one_program(0, [none]), each(Policy.all)) == [0]
+}
+
 test "a rejected group pushes others out of its next choice" {
   market = market_of([1, 2], [[(0, 9), (1, 8)], [(0, 9), (1, 7)], [(1, 6)]])
   expect lowest_cutoffs(market, :reject) == [10, 7]
@@ -57,12 +62,15 @@ test "of two stable outcomes, the applicants get the one that they prefer" {
 
 // The models below follow the spec's words, and call nothing of the library's.
 
-// The scores of everyone whose highest choice with a cutoff that they meet is this program.
+// The scores of everyone whose highest eligible choice with a cutoff that they meet is this
+// program.
 fn model_intake(market: Market, cutoffs: [Whole], program: Int) -> List<Score> {
   market.choices
-    .filter_map(list => list.first_where(choice => choice.score >= cutoffs[choice.program]))
+    .filter_map(
+      list => list.first_where(choice => (choice.score else -1) >= cutoffs[choice.program])
+    )
     .filter(choice => choice.program == program)
-    .map(choice => choice.score)
+    .filter_map(choice => choice.score)
 }
 
 fn model_overflows(intake: [Score], policy: Policy, capacity: Int) -> Bool {
@@ -76,7 +84,7 @@ type OneOfThree = Int where 0 <= it <= 2
 test "the cutoffs are the lowest of all that fit, in a small world" (
   capacities: [Small; 3],
   minimums: [Small; 3],
-  lists: List<List<(OneOfThree, Small)>>,
+  lists: List<List<(OneOfThree, Small?)>>,
   policy: Policy,
 ) {
   open = market_of(
@@ -120,8 +128,11 @@ fn model_cutoffs(market: Market, policy: Policy) -> List<Whole> {
 test "a crowded round matches a model that raises cutoffs point by point" {
   var rng = random.new(each(0..40))
   capacities: List<Whole> = List.filled_by(8, _ => rng.below(15))
-  lists: List<List<(Size, Score)>> =
-    List.filled_by(120, _ => List.filled_by(rng.below(6), _ => (rng.below(8), rng.below(25))))
+  has_ineligible = each(false, true)
+  lists: List<List<(Size, Score?)>> = List.filled_by(120, _ => List.filled_by(rng.below(6), _ => {
+    (rng.below(8), if has_ineligible and rng.below(4) == 0 { none } else { rng.below(25) })
+  }))
+
   open = market_of(capacities, lists)
   market = each(open, Market { ..open, minimum_scores: List.filled_by(8, _ => rng.below(27)) })
   policy = each(Policy.all)

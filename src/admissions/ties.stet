@@ -1,5 +1,5 @@
 // The two tie policies, and what each allows a program to admit.
-import ./market { Application, Market, seat }
+import ./market { Market, Seat, seat }
 import ./scores { Whole }
 
 // What happens to a group of equal scores that only partly fits.
@@ -18,22 +18,22 @@ pub fn has_room(policy: Policy, capacity: Whole, ahead: Size, tied: Size) -> Boo
 // The rest of this file states the rule for a whole round, in terms that claims can use. In a list
 // of seats, each applicant has the choice that they got, or none.
 
-pub spec fn seats_under(market: Market, cutoffs: [Whole]) -> [Application?] {
+pub spec fn seats_under(market: Market, cutoffs: [Whole]) -> [Seat?] {
   market.choices.map(choices => seat(choices, cutoffs))
 }
 
-pub spec fn admitted(seats: [Application?], program: Int) -> Int {
+pub spec fn admitted(seats: [Seat?], program: Int) -> Int {
   seats.count(held => held is some(choice) and choice.program == program)
 }
 
-pub spec fn admitted_above(seats: [Application?], program: Int, score: Int) -> Int {
+pub spec fn admitted_above(seats: [Seat?], program: Int, score: Int) -> Int {
   seats.count(held => held is some(choice) and choice.program == program and choice.score > score)
 }
 
 // Under `reject`, a program never has more people than places. Under `admit`, nobody gets in if
 // those with higher scores have already filled it, so only its last tied group can overflow.
 pub spec fn is_within_capacity(
-  seats: [Application?],
+  seats: [Seat?],
   policy: Policy,
   program: Int,
   capacity: Int,

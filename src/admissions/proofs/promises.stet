@@ -1,7 +1,7 @@
 // How the promises follow from the claims of `place`. None of this is built.
 part of promises
 
-spec fn scores_seated(seats: [Application?], program: Int) -> [Score] {
+spec fn scores_seated(seats: [Seat?], program: Int) -> [Score] {
   seats.filter_map(held => if held is some(choice) and choice.program == program {
     choice.score
   } else {
@@ -9,7 +9,7 @@ spec fn scores_seated(seats: [Application?], program: Int) -> [Score] {
   })
 }
 
-proof fn seated_scores_count(seats: [Application?], program: Int, score: Int) {
+proof fn seated_scores_count(seats: [Seat?], program: Int, score: Int) {
   claim scores_seated(seats, program).count(other => other > score)
     == admitted_above(seats, program, score)
 }

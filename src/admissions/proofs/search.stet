@@ -1,20 +1,20 @@
 // What stays true as the search runs, and why. None of this is built.
 part of search
 
-spec fn is_held(held: Application?, program: Int, score: Int) -> Bool {
+spec fn is_held(held: Seat?, program: Int, score: Int) -> Bool {
   held is some(choice) and choice.program == program and choice.score == score
 }
 
-spec fn tied_at(seats: [Application?], program: Int, score: Int) -> Int {
+spec fn tied_at(seats: [Seat?], program: Int, score: Int) -> Int {
   seats.count(held => is_held(held, program, score))
 }
 
-spec fn without_tie(seats: [Application?], program: Int, score: Int) -> [Application?] {
+spec fn without_tie(seats: [Seat?], program: Int, score: Int) -> [Seat?] {
   seats.map(held => if is_held(held, program, score) { none } else { held })
 }
 
 // A program's pool has each applicant that it holds just once, under their score.
-spec fn mirrors(pool: Pool, seats: [Application?], program: Int) -> Bool {
+spec fn mirrors(pool: Pool, seats: [Seat?], program: Int) -> Bool {
   opaque
   pool.size == admitted(seats, program)
     and (every score: Score { pool.group(score).size == tied_at(seats, program, score) })
@@ -32,7 +32,7 @@ spec fn is_on_track(
   choices: [Application],
   cutoffs: [Whole],
   rank: Int,
-  held: Application?,
+  held: Seat?,
   times_waiting: Int,
 ) -> Bool {
   0 <= rank <= choices.size
@@ -40,8 +40,9 @@ spec fn is_on_track(
     and if held is some(choice) {
       times_waiting == 0
         and rank < choices.size
-        and choice == choices[rank]
-        and meets_cutoff(choice, cutoffs)
+        and choice.program == choices[rank].program
+        and choice.score == choices[rank].score
+        and meets_cutoff(choices[rank], cutoffs)
     } else {
       times_waiting == 1 or times_waiting == 0 and rank == choices.size
     }
@@ -77,10 +78,10 @@ spec fn is_settled(pool: Pool, policy: Policy, capacity: Whole) -> Bool {
 proof fn joining_keeps_mirror(
   before: Pool,
   after: Pool,
-  seats: [Application?],
+  seats: [Seat?],
   program: Int,
   applicant: Size,
-  choice: Application,
+  choice: Seat,
 ) {
   require mirrors(before, seats, program), applicant < seats.size, seats[applicant] is none
   require if program == choice.program {
@@ -99,7 +100,7 @@ proof fn joining_keeps_mirror(
 proof fn leaving_keeps_mirror(
   before: Pool,
   after: Pool,
-  seats: [Application?],
+  seats: [Seat?],
   program: Int,
   raised: Int,
   score: Score,
@@ -117,7 +118,7 @@ proof fn leaving_keeps_mirror(
 }
 
 // What a pool's last tie says about the seats.
-proof fn last_tie_is_lowest(pool: Pool, seats: [Application?], program: Int) {
+proof fn last_tie_is_lowest(pool: Pool, seats: [Seat?], program: Int) {
   require mirrors(pool, seats, program)
   claim every held in seats {
     if held is some(choice) and choice.program == program {
@@ -142,7 +143,7 @@ proof fn last_tie_is_lowest(pool: Pool, seats: [Application?], program: Int) {
 
 proof fn settled_is_within_capacity(
   pool: Pool,
-  seats: [Application?],
+  seats: [Seat?],
   policy: Policy,
   program: Int,
   capacity: Whole,
