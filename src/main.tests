@@ -132,6 +132,21 @@ test "a round with a mistake is refused, and nothing is published" with scenario
   })
 }
 
+test "a field that may be left out can't be null, negative or of another type" with scenarios {
+  whole = `
+    {"programs": [
+        {"id": "law", "capacity": 0, "weights": {}, "minimum_score": 7, "minimum_results": {"a": 8}}],
+      "applicants": [{"id": "ann", "results": {}, "choices": [], "absent": ["b"]}]}
+    `
+  right = each("7", "8", `{"a": 8}`, `["b"]`, `"b"`)
+  wrong = each("null", "-1", "1.0", "true")
+  with_tool(() => {
+    expect run_command("compare -", input: whole).exit_code == 0
+    run = run_command("compare -", input: whole.replace(right, wrong))
+    expect run.exit_code == 1 and run.stdout == ""
+  })
+}
+
 test "a field that's left out isn't taken to be empty or 0" with scenarios {
   whole = `
     {"programs": [{"capacity": 0, "weights": {}, "id": "law"}],

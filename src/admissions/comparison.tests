@@ -1,4 +1,5 @@
 import random
+import ./round { Program }
 import ./samples { applicant, crowded_round, program, tied_round }
 
 test "the tied applicants gain, and so does the one that they would have pushed out" {
@@ -10,6 +11,14 @@ test "without a tie, the policies agree" {
   comparison = compare(Round([program("law", 1, 1, 1)], rivals))
   expect comparison.gains.is_empty()
   expect comparison.programs_if_rejected == comparison.programs_if_admitted
+}
+
+test "someone who's below a minimum result joins no tie, so nobody gains" {
+  law = Program { ..program("law", 1, 0, 1), minimum_results: Map.of_pairs([("math", 50)]) }
+  rivals = [applicant("ann", 50, 70, ["law"]), applicant("bo", 49, 70, ["law"])]
+  comparison = compare(Round([law], rivals))
+  expect comparison.gains.is_empty()
+  expect comparison.programs_if_rejected[0].admitted == 1
 }
 
 test "everyone whose place differs between the policies is listed as gaining" {

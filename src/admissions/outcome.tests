@@ -1,5 +1,5 @@
 import random
-import ./round { Program }
+import ./round { Applicant, Program }
 import ./samples { applicant, crowded_round, program, tied_round }
 
 test "rejecting a tie leaves a place empty, and it isn't offered to a lower score" {
@@ -66,6 +66,20 @@ test "a minimum score is published even if nobody applies, or nobody could reach
   minimum_score: Whole = each(60, Int.max_value())
   round = Round([Program { ..program("art", 3, 0, 1), minimum_score }], [])
   expect place(round, each(Policy.all)).programs[0].cutoff == minimum_score
+}
+
+test "an applicant who missed an exam goes on down their list" {
+  ann = Applicant {
+    id: "ann",
+    results: Map.of_pairs([("math", 80)]),
+    choices: ["law", "physics"],
+    absent: ["essay"],
+  }
+
+  round = Round([program("law", 1, 0, 2), program("physics", 1, 1, 0)], [ann])
+  outcome = place(round, each(Policy.all))
+  expect outcome.placements[0].offer == Offer { program: "physics", choice: 2, score: 80 }
+  expect outcome.programs[0].cutoff == 0 and outcome.programs[0].empty_places == 1
 }
 
 test "an empty round has an empty outcome" {

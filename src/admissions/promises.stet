@@ -4,14 +4,16 @@ part proofs/promises
 
 import ./market { Seat }
 import ./outcome { Placement, is_placed_by, place, scores_offered, turned_away, was_turned_away }
+import ./requirements { is_eligible }
 import ./round { Round }
 import ./scores { Score, Whole, exact_score }
 import ./ties {
   Policy, admitted, admitted_above, is_feasible, is_lower_bound, is_within_capacity, seats_under,
 }
 
-// **Ties stay together.** If someone is offered a program that I chose, and my score there equals
-// theirs, I'm offered it too, or a choice that I ranked higher. The same holds if I beat them.
+// **Ties stay together.** If someone is offered a program that I chose and am eligible for, and my
+// score there equals theirs, I'm offered it too, or a choice that I ranked higher. The same holds
+// if I beat them.
 pub proof fn nobody_is_passed_over(
   round: Round,
   ties: Policy,
@@ -27,6 +29,7 @@ pub proof fn nobody_is_passed_over(
   spec my_choices = round.applicants[me].choices
   claim if place(round, ties) returns outcome
       and outcome.placements[rival].offer?.program == wanted.id
+      and is_eligible(round.applicants[me], wanted)
       and my_score >= their_score
       and my_choices.find(wanted.id) is some(rank) {
     outcome.placements[me].offer is some(mine) and my_choices[..rank + 1].has(mine.program)

@@ -1,14 +1,23 @@
 // A round of admissions as a caller describes it, checked and scored.
 import json { Json }
 import ./market { Application, Market }
-import ./scores {
-  ByExam, Whole, exact_score, has_needed_results, lacks_result, max_score, weighted_score,
+import ./requirements { has_no_unknown_exam, is_eligible, is_unknown, score_if_eligible }
+import ./scores { ByExam, Whole, exact_score, max_score }
+
+pub data Program is Json {
+  id: Text,
+  capacity: Whole,
+  weights: ByExam,
+  minimum_score: Whole = 0,
+  minimum_results: ByExam = Map(),  // the lowest passing results, where 0 means "has to be sat"
 }
 
-pub data Program is Json { id: Text, capacity: Whole, weights: ByExam, minimum_score: Whole = 0 }
-
-// `choices` has the ids of programs, with the favorite first.
-pub data Applicant is Json { id: Text, results: ByExam, choices: List<Text> }
+pub data Applicant is Json {
+  id: Text,
+  results: ByExam,
+  choices: List<Text>,      // the ids of programs, with the favorite first
+  absent: List<Text> = [],  // the exams that they didn't sit
+}
 
 // Why a round was refused. Any guess at what was meant could cost someone a place.
 pub type Problem =
@@ -18,6 +27,7 @@ pub type Problem =
   | repeated_choice(applicant: Text, program: Text)
   | missing_result(applicant: Text, program: Text, exam: Text)
   | score_too_large(applicant: Text, program: Text)
+  | absent_with_result(applicant: Text, exam: Text)
 
 pub Problem is Shown {
   fn text(self) -> Text {
@@ -31,6 +41,7 @@ pub Problem is Shown {
         "applicant \"{applicant}\" chose \"{program}\", but has no result for \"{exam}\""
       :score_too_large(applicant, program) =>
         "the score of applicant \"{applicant}\" at \"{program}\" is above {max_score}"
+      :absent_with_result(applicant, exam) => "applicant \"{applicant}\" has a result for \"{exam}\", but is also listed as absent from it"
     }
   }
 }
@@ -41,7 +52,8 @@ pub type Round {
   internal readonly market: Market,
 }
   // **The round as given.** The numbers that the search uses are the caller's capacities,
-  // minimum scores and choices, in the caller's order, with exact scores.
+  // minimum scores and choices, in the caller's order, with exact scores for just the eligible
+  // ones.
   claim @market.capacities == @programs.map(program => program.capacity)
   claim @market.minimum_scores == @programs.map(program => program.minimum_score)
   claim @market.choices.size == @applicants.size
@@ -52,27 +64,31 @@ pub type Round {
   // However a round is made, it has no mistake.
   claim is_valid(@programs, @applicants)
 
-// A score fits if a cutoff can be set above it. This doesn't use the code's own `max_score`, so
-// that lowering that limit can't go unnoticed.
+// A score fits if a cutoff can be set above it, and an ineligible choice has none. This doesn't use
+// the code's own `max_score`, so that lowering that limit can't go unnoticed.
 spec fn score_fits(applicant: Applicant, program: Program) -> Bool {
-  exact_score(program.weights, applicant.results) < Int.max_value()
+  not is_eligible(applicant, program)
+    or exact_score(program.weights, applicant.results) < Int.max_value()
 }
 
 spec fn can_be_scored(applicant: Applicant, program: Program) -> Bool {
-  has_needed_results(program.weights, applicant.results) and score_fits(applicant, program)
+  has_no_unknown_exam(applicant, program) and score_fits(applicant, program)
 }
 
-spec fn has_valid_choices(applicant: Applicant, programs: [Program]) -> Bool {
-  applicant.choices.all_distinct(id => id) and every id in applicant.choices {
-    any program in programs { program.id == id and can_be_scored(applicant, program) }
-  }
+spec fn is_valid_applicant(applicant: Applicant, programs: [Program]) -> Bool {
+  (every exam in applicant.absent { not applicant.results.has(exam) })
+    and applicant.choices.all_distinct(id => id)
+    and every id in applicant.choices {
+      any program in programs { program.id == id and can_be_scored(applicant, program) }
+    }
 }
 
-// No id is used twice, and each applicant chooses different programs that can all score them.
+// No id is used twice, nobody is absent from an exam that they have a result for, and each
+// applicant chooses different programs that can all score them or find them ineligible.
 pub spec fn is_valid(programs: [Program], applicants: [Applicant]) -> Bool {
   programs.all_distinct(program => program.id)
     and applicants.all_distinct(applicant => applicant.id)
-    and every applicant in applicants { has_valid_choices(applicant, programs) }
+    and every applicant in applicants { is_valid_applicant(applicant, programs) }
 }
 
 pub spec fn are_choices_of(
@@ -83,7 +99,12 @@ pub spec fn are_choices_of(
   choices.size == applicant.choices.size and every rank, choice in choices {
     choice.program < programs.size
       and programs[choice.program].id == applicant.choices[rank]
-      and choice.score == exact_score(programs[choice.program].weights, applicant.results)
+      and (choice.score is not none) == is_eligible(applicant, programs[choice.program])
+      and if choice.score is some(score) {
+        score == exact_score(programs[choice.program].weights, applicant.results)
+      } else {
+        true
+      }
   }
 }
 
@@ -92,11 +113,11 @@ pub spec fn has_problem(programs: [Program], applicants: [Applicant], problem: P
   match problem {
     :repeated_program(id) => programs.count(program => program.id == id) > 1
     :repeated_applicant(id) => applicants.count(applicant => applicant.id == id) > 1
-    else => any applicant in applicants { has_bad_choice(applicant, programs, problem) }
+    else => any applicant in applicants { has_mistake(applicant, programs, problem) }
   }
 }
 
-spec fn has_bad_choice(applicant: Applicant, programs: [Program], problem: Problem) -> Bool {
+spec fn has_mistake(applicant: Applicant, programs: [Program], problem: Problem) -> Bool {
   match problem {
     :repeated_program(_) | :repeated_applicant(_) => false
     :unknown_program(who, id) => applicant.id == who
@@ -105,16 +126,16 @@ spec fn has_bad_choice(applicant: Applicant, programs: [Program], problem: Probl
     :repeated_choice(who, id) => applicant.id == who and applicant.choices.count_of(id) > 1
     :missing_result(who, id, exam) => applicant.id == who
       and applicant.choices.has(id)
-      and any program in programs {
-        program.id == id and lacks_result(program.weights, applicant.results, exam)
-      }
+      and any program in programs { program.id == id and is_unknown(applicant, program, exam) }
     :score_too_large(who, id) => applicant.id == who
       and applicant.choices.has(id)
       and any program in programs { program.id == id and not score_fits(applicant, program) }
+    :absent_with_result(who, exam) =>
+      applicant.id == who and applicant.absent.has(exam) and applicant.results.has(exam)
   }
 }
 
-// Checks a round and scores every choice. It fails with the first problem that it finds.
+// Checks a round and scores every eligible choice. It fails with the first problem that it finds.
 pub fn Round.new(take programs: List<Program>, take applicants: List<Applicant>) -> Round
     fails Problem {
   // **Which rounds are accepted.** Every valid one is, and no other.
@@ -176,10 +197,15 @@ fn scored_choices(
   positions: Map<Text, Size>,
 ) -> List<Application> fails Problem {
   proved require is_index_of(programs, positions)
-  claim succeeds == has_valid_choices(applicant, programs)
+  claim succeeds == is_valid_applicant(applicant, programs)
   claim if succeeds { are_choices_of(applicant, programs, result) }
-  claim if fails problem { has_bad_choice(applicant, programs, problem) }
+  claim if fails problem { has_mistake(applicant, programs, problem) }
 
+  for exam in applicant.absent {
+    if applicant.results.has(exam) { fail :absent_with_result(applicant.id, exam) }
+  }
+
+  absent = Set.of(applicant.absent)
   var chosen = Set<Size>(), choices = List<Application>()
   for rank, id in applicant.choices {
     // This only makes the proof quicker.
@@ -189,7 +215,7 @@ fn scored_choices(
 
     program = positions.get(id) else fail :unknown_program(applicant.id, id)
     if not chosen.add(program) { fail :repeated_choice(applicant.id, id) }
-    score = weighted_score(programs[program].weights, applicant.results) catch problem {
+    score = score_if_eligible(applicant, absent, programs[program]) catch problem {
       match problem {
         :missing_result(exam) => fail :missing_result(applicant.id, id, exam)
         :too_large => fail :score_too_large(applicant.id, id)

@@ -33,6 +33,23 @@ test "a missing result only matters at a chosen program that weights it" {
   )
 }
 
+test "an ineligible choice keeps its position, and a repeated absence counts once" {
+  ann = Applicant {
+    id: "ann",
+    results: Map.of_pairs([("essay", 50)]),
+    choices: ["physics", "law"],
+    absent: ["math", "math"],
+  }
+
+  expect Round(programs, [ann]).market.choices[0]
+    == [Application { program: 0, score: none }, Application { program: 1, score: 100 }]
+}
+
+test "nobody can be absent from an exam that they have a result for, even if nothing needs it" {
+  ann = Applicant { ..applicant("ann", 80, 50, each(["law"], [])), absent: ["art", "math"] }
+  expect Round(programs, [ann]) fails :absent_with_result("ann", "math")
+}
+
 test "a score that doesn't fit is refused" {
   expect Round(programs, [applicant("ann", 1 << 62, 0, ["physics"])]) fails :score_too_large(
     "ann",
