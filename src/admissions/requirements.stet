@@ -1,6 +1,16 @@
 // Decides whether an applicant is eligible for a program, by the exams that it needs.
+import json { Json }
 import ./round { Applicant, Program }
-import ./scores { Score, ScoreProblem, exact_score, max_score, weighted_score }
+import ./scores { Score, ScoreProblem, Whole, exact_score, max_score, weighted_score }
+
+// A needed exam that an applicant missed or failed.
+pub data Unmet {
+  exam: Text,
+  result: Whole?,  // none if they were absent
+  minimum: Whole,  // 0 if the program sets none
+}
+
+pub Unmet is Json { writes_null = true }
 
 pub spec fn needs(program: Program, exam: Text) -> Bool {
   (program.weights.get(exam) else 0) > 0 or program.minimum_results.has(exam)
@@ -60,4 +70,51 @@ pub fn score_if_eligible(applicant: Applicant, absent: Set<Text>, program: Progr
   }
 
   none
+}
+
+// Whether a program needs this exam, and the applicant was absent from it or is below its minimum.
+pub spec fn falls_short(applicant: Applicant, program: Program, exam: Text) -> Bool {
+  minimum = program.minimum_results.get(exam) else 0
+  needs(program, exam)
+    and (applicant.absent.has(exam)
+      or applicant.results.get(exam) is some(points) and points < minimum)
+}
+
+// Whether a list has just the exams where an applicant falls short, with the right figures, once
+// each and in the order of their names.
+pub spec fn lists_unmet(unmet: [Unmet], applicant: Applicant, program: Program) -> Bool {
+  (every listed in unmet {
+    falls_short(applicant, program, listed.exam)
+      and listed.result == applicant.results.get(listed.exam)
+      and listed.minimum == (program.minimum_results.get(listed.exam) else 0)
+  })
+    and (every exam: Text {
+      if falls_short(applicant, program, exam) {
+        any listed in unmet { listed.exam == exam }
+      }
+    })
+    and every at in 1..unmet.size { unmet[at - 1].exam < unmet[at].exam }
+}
+
+pub fn unmet_exams(applicant: Applicant, program: Program) -> List<Unmet> {
+  // In a round that was accepted, a needed exam only lacks a result if the applicant was absent.
+  proved require has_no_unknown_exam(applicant, program)
+  proved require every exam in applicant.absent { not applicant.results.has(exam) }
+  claim lists_unmet(result, applicant, program)
+
+  var unmet = List<Unmet>()
+  for exam, minimum in program.minimum_results {
+    points = applicant.results.get(exam)
+    if points is some(got) and got >= minimum { continue }
+    unmet.push(Unmet { exam, result: points, minimum })
+  }
+
+  for exam, weight in program.weights {
+    if weight == 0 or applicant.results.has(exam) or program.minimum_results.has(exam) { continue }
+    unmet.push(Unmet { exam, result: none, minimum: 0 })
+  }
+
+  // Texts are compared by their UTF-8 bytes, which is the order of their code points.
+  unmet.sort_by(listed => listed.exam[..])
+  unmet
 }

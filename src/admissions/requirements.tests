@@ -1,5 +1,3 @@
-import ./scores { Whole }
-
 // It weights essay and not music, and has minimum results in english and interview.
 const law = Program {
   id: "law",
@@ -34,4 +32,27 @@ test "a needed exam has to be accounted for, even if the choice is ineligible an
   expect score_at_law([("essay", 70), ("english", 50)]) fails :missing_result("interview")
   expect score_at_law([("english", 49), ("interview", 0)]) fails :missing_result("essay")
   expect score_at_law([], absent: ["essay"]) fails :missing_result("english")
+}
+
+test "every needed exam that was missed or failed is unmet, and no other" {
+  ann = Applicant {
+    id: "ann",
+    results: Map.of_pairs([("english", 49), ("interview", 0)]),
+    choices: ["law"],
+    absent: ["music", "essay", "art", "essay"],
+  }
+
+  expect unmet_exams(ann, law) == [
+    Unmet { exam: "english", result: 49, minimum: 50 },
+    Unmet { exam: "essay", result: none, minimum: 0 },
+  ]
+}
+
+test "unmet exams are listed once each, by code point" {
+  // UTF-16 would put the last two the other way round.
+  names: List<Text> = ["", "Z", "a", "a10", "a9", "z", "é", "ｚ", "😀"]
+  ones = Map.of(names.reversed(), name => (name, Whole(1)))
+  program = Program { id: "law", capacity: 1, weights: ones, minimum_results: each(ones, Map()) }
+  ann = Applicant { id: "ann", results: Map(), choices: ["law"], absent: names }
+  expect unmet_exams(ann, program).map(unmet => unmet.exam) == names
 }
