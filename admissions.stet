@@ -5,7 +5,9 @@
 pub module
 
 import ./src/admissions/comparison as comparisons
+import ./src/admissions/explanation as explanations
 import ./src/admissions/outcome as outcomes
+import ./src/admissions/requirements
 import ./src/admissions/round as rounds
 import ./src/admissions/scores
 import ./src/admissions/ties as policies
@@ -28,6 +30,11 @@ pub type Offer = outcomes.Offer
 pub type Score = scores.Score
 pub type Comparison = comparisons.Comparison
 pub type Gain = comparisons.Gain
+pub type Explanation = explanations.Explanation
+pub type Reasons = explanations.Reasons
+pub type Reason = explanations.Reason
+pub type Status = explanations.Status
+pub type Unmet = requirements.Unmet
 
 // Returns each program's cutoff and each applicant's placement, under one tie policy.
 pub fn place(round: Round, ties: Policy) -> Outcome {
@@ -45,4 +52,26 @@ pub fn compare(round: Round) -> Comparison {
   claim terminates
 
   comparisons.compare(round)
+}
+
+// Returns why each applicant got or missed each of their choices. It places the round just once.
+pub fn explain(round: Round, ties: Policy) -> Explanation {
+  claim if explanations.explain(round, ties) returns explained { identical(result, explained) }
+  claim never panics
+  claim terminates
+
+  explanations.explain(round, ties)
+}
+
+// Returns one applicant's entry of `explain`, or none if nobody has that id. Each call places the
+// whole round, so call `explain` for more than one person.
+pub fn explain_applicant(round: Round, ties: Policy, id: Str) -> Reasons? {
+  claim if explanations.explain_applicant(round, ties, id) returns reasons {
+    identical(result, reasons)
+  }
+
+  claim never panics
+  claim terminates
+
+  explanations.explain_applicant(round, ties, id)
 }

@@ -32,6 +32,13 @@ fn main() {
   gain: Gain = admissions.compare(round).gains[1]
   Console.print(json.encode(gain))
   _ = Round([law], [applicant("cy", "art")]) catch problem { Console.print(explain(problem)) }
+
+  strict = Program { ..law, minimum_score: 100, minimum_results: Map.of_pairs([("oral", 5)]) }
+  missed = Round([strict], [Applicant { ..applicant("di", "law"), absent: ["oral"] }])
+  for reasons in admissions.explain(missed, :admit).applicants { Console.print(json.encode(reasons)) }
+  reasons = admissions.explain_applicant(round, :reject, "bo") else panic("bo applied")
+  status: admissions.Status = reasons.choices[0].status
+  Console.print("bo: {status}")
 }
 END
 
@@ -41,4 +48,6 @@ reject: cutoff 141, ann gets nothing
 admit: cutoff 0, ann gets law
 {"applicant":"bo","if_rejected":null,"if_admitted":{"program":"law","choice":1,"score":140}}
 ask cy to choose again
+{"applicant":"di","choices":[{"program":"law","choice":1,"score":null,"cutoff":100,"status":"ineligible","unmet":[{"exam":"oral","result":null,"minimum":5}]}]}
+bo: tie_rejected
 END

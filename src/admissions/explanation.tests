@@ -1,0 +1,136 @@
+import ./comparison { compare }
+import ./round { Applicant }
+import ./samples { applicant, program }
+
+fn essayist(id: Str, essay: Whole, take choices: List<Text>) -> Applicant {
+  applicant(id, 0, essay, choices)
+}
+
+fn statuses(round: Round, ties: Policy) -> List<List<Status>> {
+  explain(round, ties).applicants.map(reasons => reasons.choices.map(reason => reason.status))
+}
+
+fn cutoffs(round: Round, ties: Policy) -> List<Whole> {
+  place(round, ties).programs.map(listed => listed.cutoff)
+}
+
+test "an absence makes a choice ineligible, and the next one keeps its number" {
+  ann = Applicant {
+    id: "ann",
+    results: Map.of_pairs([("math", 80)]),
+    choices: ["law", "physics"],
+    absent: ["essay"],
+  }
+
+  round = Round([program("law", 1, 0, 2), program("physics", 1, 1, 0)], [ann])
+  unmet = [Unmet { exam: "essay", result: none, minimum: 0 }]
+  expect explain(round, each(Policy.all)).applicants[0].choices == [
+    Reason { program: "law", choice: 1, score: none, cutoff: 0, status: :ineligible, unmet },
+    Reason { program: "physics", choice: 2, score: 80, cutoff: 0, status: :offered, unmet: [] },
+  ]
+}
+
+test "a failed exam makes a choice ineligible, however high its score would be" {
+  law = Program { ..program("law", 1, 0, 1), minimum_results: Map.of_pairs([("english", 50)]) }
+  rivals: List<(Text, Whole, Whole)> = [("ann", 70, 50), ("bo", 70, 49), ("cy", 99, 10)]
+  round = Round([law], rivals.map(((id, essay, english)) => Applicant {
+    id,
+    results: Map.of_pairs([("essay", essay), ("english", english)]),
+    choices: ["law"],
+  }))
+
+  ties = each(Policy.all)
+  expect statuses(round, ties) == [[:offered], [:ineligible], [:ineligible]]
+  expect cutoffs(round, ties) == [0] and compare(round).gains.is_empty()
+  expect explain(round, ties).applicants[1].choices[0].unmet
+    == [Unmet { exam: "english", result: 49, minimum: 50 }]
+}
+
+test "one point below the minimum score isn't a rejected tie, though places are empty" {
+  art = Program { ..program("art", 3, 0, 1), minimum_score: 60 }
+  round = Round([art], [essayist("ann", 60, ["art"]), essayist("bo", 59, ["art"])])
+  ties = each(Policy.all)
+  expect statuses(round, ties) == [[:offered], [:below_minimum_score]]
+  expect explain(round, ties).applicants[1].choices[0].score == 59
+}
+
+// Bo and Cy tie for the second place in law.
+fn law_and_art() -> Round {
+  Round(
+    [Program { ..program("law", 2, 0, 1), minimum_score: 50 }, program("art", 1, 0, 1)],
+    [
+      essayist("ann", 90, ["law", "art"]),
+      essayist("bo", 80, ["law", "art"]),
+      essayist("cy", 80, ["law"]),
+      essayist("di", 70, ["law", "art"]),
+      essayist("ed", 40, ["law"]),
+    ],
+  )
+}
+
+test "only the best scores that were turned away are a rejected tie" {
+  expect cutoffs(law_and_art(), :reject) == [81, 71]
+  expect statuses(law_and_art(), :reject) == [
+    [:offered, :not_needed],
+    [:tie_rejected, :offered],
+    [:tie_rejected],
+    [:below_cutoff, :below_cutoff],
+    [:below_minimum_score],
+  ]
+}
+
+test "admitting the tie changes the reasons of those who gain" {
+  expect cutoffs(law_and_art(), :admit) == [71, 0]
+  expect compare(law_and_art()).gains.map(gain => gain.applicant) == ["bo", "cy", "di"]
+  expect statuses(law_and_art(), :admit) == [
+    [:offered, :not_needed],
+    [:offered, :not_needed],
+    [:offered],
+    [:below_cutoff, :offered],
+    [:below_minimum_score],
+  ]
+}
+
+test "a tie at a full program is just below the cutoff" {
+  tied = [essayist("ann", 90, ["law"]), essayist("bo", 80, ["law"]), essayist("cy", 80, ["law"])]
+  round = Round([program("law", 1, 0, 1)], tied)
+  ties = each(Policy.all)
+  expect cutoffs(round, ties) == [81]
+  expect statuses(round, ties) == [[:offered], [:below_cutoff], [:below_cutoff]]
+}
+
+test "a choice that wasn't needed still lists its unmet exams" {
+  minimum_results: Map<Text, Whole> = Map.of_pairs([("math", 40), ("interview", 0)])
+  law = Program { ..program("law", 1, 1, 0), minimum_results }
+  ann = Applicant {
+    id: "ann",
+    results: Map.of_pairs([("math", 30)]),
+    choices: ["art", "law"],
+    absent: ["essay", "interview"],
+  }
+
+  unmet = [
+    Unmet { exam: "interview", result: none, minimum: 0 },
+    Unmet { exam: "math", result: 30, minimum: 40 },
+  ]
+  round = Round([program("art", 1, 1, 0), law], [ann])
+  expect explain(round, each(Policy.all)).applicants[0].choices == [
+    Reason { program: "art", choice: 1, score: 30, cutoff: 0, status: :offered, unmet: [] },
+    Reason { program: "law", choice: 2, score: none, cutoff: 0, status: :not_needed, unmet },
+  ]
+}
+
+test "one applicant's reasons come from the whole round" {
+  round = law_and_art()
+  ties = each(Policy.all)
+  for reasons in explain(round, ties).applicants {
+    expect explain_applicant(round, ties, reasons.applicant) == reasons
+  }
+
+  expect explain_applicant(round, ties, each("zed", "Ann", "")) is none
+}
+
+test "an applicant with no choices is listed, with no reasons" {
+  expect explain(Round([], [essayist("ann", 1, [])]), :admit)
+    == Explanation { ties: :admit, applicants: [Reasons { applicant: "ann", choices: [] }] }
+}
