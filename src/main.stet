@@ -1,8 +1,11 @@
 // cutoffs place FILE --ties reject|admit
 // cutoffs compare FILE
+// cutoffs explain FILE --ties reject|admit [--applicant ID]
 //
 // Reads a round of admissions as JSON, passes it to the library, and prints the answer as JSON.
-import admissions { Applicant, Policy, Program, Round, compare, place }
+import admissions {
+  Applicant, Explanation, Policy, Program, Round, compare, explain, explain_applicant, place,
+}
 import cli
 import io
 import json { Json }
@@ -10,15 +13,28 @@ import system
 
 // Finds admission cutoffs that never separate applicants with equal scores.
 type Command =
-  | place(file: cli.FileOrDash, PlaceOptions)  // print the cutoffs and placements
-  | compare(file: cli.FileOrDash)              // print who gains if ties are admitted
+  | place(file: cli.FileOrDash, PlaceOptions)      // print the cutoffs and placements
+  | compare(file: cli.FileOrDash)                  // print who gains if ties are admitted
+  | explain(file: cli.FileOrDash, ExplainOptions)  // print why each choice was or wasn't offered
 
 data PlaceOptions {
   ties: Policy,  // what to do with a tied group that only partly fits
 }
 
+data ExplainOptions {
+  ties: Policy,      // what to do with a tied group that only partly fits
+  applicant: Text?,  // explain only this applicant's choices
+}
+
 Command is cli.Cli
 PlaceOptions is cli.Cli { ties as "--ties" }
+ExplainOptions is cli.Cli { ties as "--ties", applicant as "--applicant ID" }
+
+data UnknownApplicant { id: Text }
+
+UnknownApplicant is Shown {
+  fn text(self) -> Text { "there's no applicant \"{@id}\" in this round" }
+}
 
 data RoundFile is Json { programs: List<Program>, applicants: List<Applicant> }
 
@@ -28,10 +44,17 @@ fn read_round(file: cli.FileOrDash) -> Round {
   Round(given.programs, given.applicants)
 }
 
+fn explanation(round: Round, options: ExplainOptions) -> Explanation {
+  id = options.applicant else return explain(round, options.ties)
+  reasons = explain_applicant(round, options.ties, id) else fail UnknownApplicant { id }
+  Explanation { ties: options.ties, applicants: [reasons] }
+}
+
 fn answer(command: Command) -> Text {
   match command {
     :place(file, options) => json.encode(place(read_round(file), options.ties))
     :compare(file) => json.encode(compare(read_round(file)))
+    :explain(file, options) => json.encode(explanation(read_round(file), options))
   }
 }
 
@@ -43,7 +66,7 @@ fn main() -> u8 {
   // The policy decides who gets in, so a second one mustn't quietly replace the first.
   command = cli.read<Command>("cutoffs", reject_repeats: true) catch e { return cli.report(e) }
   output = answer(command) catch e {
-    return report(if e is io.Error(_) { 2 } else { 1 }, "{e}")
+    return report(if e is io.Error(_) or e is UnknownApplicant(_) { 2 } else { 1 }, "{e}")
   }
 
   io.write_stdout(json.pretty(output) + "\n") catch e {

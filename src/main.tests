@@ -56,6 +56,68 @@ test "compare prints who gains, and the programs under both policies" with scena
   with_tool(() => { expect run_command("compare round.json") == expected })
 }
 
+const law_and_art = `
+  {"programs": [
+      {"id": "law", "capacity": 2, "weights": {"essay": 1}, "minimum_score": 50},
+      {"id": "art", "capacity": 1, "weights": {"essay": 1}}],
+    "applicants": [
+      {"id": "ann", "results": {"essay": 90}, "choices": ["law", "art"]},
+      {"id": "bo", "results": {"essay": 80}, "choices": ["law", "art"]},
+      {"id": "cy", "results": {"essay": 80}, "choices": ["law"]},
+      {"id": "di", "results": {"essay": 70}, "choices": ["law", "art"]},
+      {"id": "ed", "results": {"essay": 40}, "choices": ["law"]}]}
+  `
+
+test "explain prints every choice's reason, with null for no score or no result" with scenarios {
+  input = `
+    {"programs": [
+        {"id": "art", "capacity": 1, "weights": {"math": 1, "essay": 0}},
+        {"id": "law", "capacity": 1, "weights": {"math": 1},
+         "minimum_results": {"math": 40, "interview": 0}}],
+      "applicants": [
+        {"id": "ann", "results": {"math": 30}, "absent": ["essay", "interview", "essay"],
+         "choices": ["art", "law"]}]}
+    `
+  expected = printed(`
+    {"ties": "admit", "applicants": [{"applicant": "ann", "choices": [
+      {"program": "art", "choice": 1, "score": 30, "cutoff": 0, "status": "offered", "unmet": []},
+      {"program": "law", "choice": 2, "score": null, "cutoff": 0, "status": "not_needed",
+       "unmet": [
+         {"exam": "interview", "result": null, "minimum": 0},
+         {"exam": "math", "result": 30, "minimum": 40}]}]}]}
+    `)
+  with_tool(() => {
+    expect run_command("explain - --ties admit", input) == expected
+  })
+}
+
+test "explain prints just one applicant's entry, if it's asked to" with scenarios {
+  expected = printed(`
+    {"ties": "reject", "applicants": [{"applicant": "cy", "choices": [
+      {"program": "law", "choice": 1, "score": 80, "cutoff": 81, "status": "tie_rejected",
+       "unmet": []}]}]}
+    `)
+  with_tool(() => {
+    expect run_command("explain - --ties reject --applicant cy", input: law_and_art) == expected
+  })
+}
+
+test "an unknown or a second applicant exits with 2" with scenarios {
+  with_tool(() => {
+    expect run_command("explain - --ties reject --applicant zed", input: law_and_art)
+      == CommandResult {
+        exit_code: 2,
+        stderr: "cutoffs: there's no applicant \"zed\" in this round\n",
+      }
+
+    expect run_command("explain round.json --ties reject --applicant ann --applicant bo")
+      == CommandResult {
+        exit_code: 2,
+        stderr: "cutoffs: --applicant was given twice (see --help)\n",
+      }
+  })
+}
+
 test "the largest numbers are read and printed exactly" with scenarios {
   input = `
     {"programs": [
@@ -90,15 +152,26 @@ test "the command prints just what the library returns, whatever the names are" 
   with_tool(() => {
     placed = run_command("place - --ties {ties.name}", input)
     compared = run_command("compare -", input)
+    explained = run_command("explain - --ties {ties.name}", input)
     if results.has(Int.max_value()) {
-      expect placed.exit_code == 1 and compared.exit_code == 1
+      expect placed.exit_code == 1 and compared.exit_code == 1 and explained.exit_code == 1
     } else {
       round = Round(programs, applicants)
       expect json.decode_strict<Outcome>(placed.stdout) == place(round, ties)
       expect json.decode_strict<Comparison>(compared.stdout) == compare(round)
+      expect json.decode_strict<Explanation>(explained.stdout) == explain(round, ties)
     }
   })
 }
+
+// A mistake in the round is reported whoever is asked about, even if there's no such applicant.
+const every_command: List<Text> = [
+  "place - --ties admit",
+  "compare -",
+  "explain - --ties reject",
+  "explain - --ties admit --applicant ann",
+  "explain - --ties admit --applicant zed",
+]
 
 // Each row changes the example in one way.
 table Mistake     | right: Str      | wrong: Str              | message: Str {
@@ -124,11 +197,38 @@ table Mistake     | right: Str      | wrong: Str              | message: Str {
 
 test "a round with a mistake is refused, and nothing is published" with scenarios {
   mistake = each(Mistake.all)
-  arguments = each("place - --ties admit", "compare -")
+  arguments = each(every_command)
   with_tool(() => {
     run = run_command(arguments, input: example.replace(mistake.right, mistake.wrong))
     expect run.exit_code == 1 and run.stdout == ""
     expect run.stderr.contains(mistake.message)
+  })
+}
+
+test "a needed exam that's neither sat nor missed is refused, with the names" with scenarios {
+  input = `
+    {"programs": [
+        {"id": "law", "capacity": 1, "weights": {"essay": 1}, "minimum_results": {"english": 50}}],
+      "applicants": [{"id": "ann", "results": {}, "absent": ["essay"], "choices": ["law"]}]}
+    `
+  stderr = `cutoffs: applicant "ann" chose "law", but has no result for "english"` + "\n"
+  arguments = each(every_command)
+  with_tool(() => {
+    expect run_command(arguments, input) == CommandResult { exit_code: 1, stderr }
+  })
+}
+
+test "an exam that's both sat and missed is refused, with the names" with scenarios {
+  input = `
+    {"programs": [{"id": "law", "capacity": 1, "weights": {"essay": 1}}],
+      "applicants": [
+        {"id": "ann", "results": {"essay": 70, "music": 55}, "absent": ["music"], "choices": ["law"]}]}
+    `
+  stderr =
+    `cutoffs: applicant "ann" has a result for "music", but is also listed as absent from it` + "\n"
+  arguments = each(every_command)
+  with_tool(() => {
+    expect run_command(arguments, input) == CommandResult { exit_code: 1, stderr }
   })
 }
 
@@ -169,12 +269,13 @@ test "a file that's cut short is refused" with scenarios {
 }
 
 test "a missing file or policy exits with 2" with scenarios {
+  command = each("place", "explain")
   with_tool(() => {
-    expect run_command("place x --ties admit")
+    expect run_command("{command} x --ties admit")
       == CommandResult { exit_code: 2, stderr: "cutoffs: \"x\": no such file or folder\n" }
-    expect run_command("place round.json")
+    expect run_command("{command} round.json")
       == CommandResult { exit_code: 2, stderr: "cutoffs: --ties is needed (see --help)\n" }
-    expect run_command("place round.json --ties lottery").exit_code == 2
+    expect run_command("{command} round.json --ties lottery").exit_code == 2
   })
 }
 
@@ -184,6 +285,7 @@ test "a second policy is refused, and never replaces the first" with scenarios {
   arguments = each(
     "place round.json --ties {first.name} --ties {second.name}",
     "place --ties={first.name} round.json --ties={second.name}",
+    "explain round.json --ties {first.name} --ties {second.name}",
   )
   with_tool(() => {
     expect run_command(arguments)

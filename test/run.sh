@@ -32,7 +32,18 @@ expect_text err applicants
 expect_exit 2 "$PROGRAM" place missing --ties reject
 expect_text err 'no such file or folder'
 
+# An id may be empty, look like an option, or be outside ASCII.
+for id in '' '-x' 'zoë'; do
+  sed "s/\"cy\"/\"$id\"/" round.json > odd.json
+  expect_exit 0 "$PROGRAM" explain odd.json --ties reject --applicant="$id" > out
+  expect_text out "\"applicant\": \"$id\""
+  expect_exit 2 "$PROGRAM" explain round.json --ties reject --applicant="$id" > out
+  expect_text err "no applicant \"$id\""
+  diff /dev/null out
+done
+
 if [ -w /dev/full ]; then
+  expect_exit 3 "$PROGRAM" explain round.json --ties reject > /dev/full
   expect_exit 3 "$PROGRAM" place round.json --ties reject > /dev/full
   expect_text err 'the output is incomplete'
 fi
