@@ -29,6 +29,32 @@ def national_round():
     return {"programs": programs, "applicants": applicants}
 
 
+def selective_round():
+    """A national round with minimum scores, minimum results and absences."""
+    rng = random.Random(2)
+    given = national_round()
+    for program in given["programs"]:
+        program["minimum_score"] = rng.randrange(120 * sum(program["weights"].values()) + 1)
+        program["minimum_results"] = {e: rng.choice([0, 40]) for e in rng.sample(EXAMS, rng.randrange(3))}
+    for applicant in given["applicants"]:
+        applicant["absent"] = rng.choices(EXAMS, k=rng.choice([0, 0, 0, 1, 2]))
+        for exam in applicant["absent"]:
+            applicant["results"].pop(exam, None)
+    return given
+
+
+def many_exams():
+    """A program needs a great many exams, which one applicant missed and another failed."""
+    ones = {f"e{n}": 1 for n in range(SIZE)}
+    programs = [{"id": "p", "capacity": 1, "weights": ones, "minimum_results": ones}]
+    applicants = [
+        {"id": "missed", "results": {}, "absent": list(ones), "choices": ["p"]},
+        {"id": "failed", "results": dict.fromkeys(ones, 0), "choices": ["p"]},
+        {"id": "passed", "results": ones, "absent": [f"x{e}" for e in ones], "choices": ["p"]},
+    ]
+    return {"programs": programs, "applicants": applicants}
+
+
 def one_huge_tie():
     """Everyone has the same score, and there's one place too few."""
     programs = [{"id": "p", "capacity": SIZE - 1, "weights": {}}]
@@ -59,16 +85,31 @@ def fits(scores, ties, capacity):
     return ties == "admit" and len(scores) - scores.count(min(scores)) < capacity
 
 
-def check_outcome(given, ties, outcome):
-    weights = {program["id"]: program["weights"] for program in given["programs"]}
+def assess(applicant, program):
+    """Returns an applicant's score at a program, or None if they're ineligible, and their unmet exams."""
+    results, absent = applicant["results"], set(applicant.get("absent", []))
+    minimums = program.get("minimum_results", {})
+    weights = {exam: weight for exam, weight in program["weights"].items() if weight > 0}
+    unmet = [
+        {"exam": exam, "result": results.get(exam), "minimum": minimums.get(exam, 0)}
+        for exam in sorted({*weights, *minimums})
+        if exam in absent or results[exam] < minimums.get(exam, 0)
+    ]
+    return None if unmet else sum(weight * results[exam] for exam, weight in weights.items()), unmet
+
+
+def check_outcome(given, assessed, ties, outcome):
+    """Returns the best score that each program turned away, or -1."""
     cutoffs = {intake["program"]: intake["cutoff"] for intake in outcome["programs"]}
-    admitted = {name: [] for name in weights}
-    turned_away = {name: [] for name in weights}
+    admitted = {name: [] for name in cutoffs}
+    turned_away = {name: [] for name in cutoffs}
     placements = []
     for applicant in given["applicants"]:
         offer = None
         for choice, name in enumerate(applicant["choices"], 1):
-            score = sum(weight * applicant["results"][e] for e, weight in weights[name].items())
+            score, _ = assessed[applicant["id"], name]
+            if score is None:
+                continue
             if score >= cutoffs[name]:
                 offer = {"program": name, "choice": choice, "score": score}
                 admitted[name].append(score)
@@ -81,30 +122,71 @@ def check_outcome(given, ties, outcome):
     for program in given["programs"]:
         name, capacity = program["id"], program["capacity"]
         scores, best_refused = admitted[name], max(turned_away[name], default=-1)
+        minimum = program.get("minimum_score", 0)
         assert fits(scores, ties, capacity), name
-        next_group = [score for score in turned_away[name] if score == best_refused]
+        next_group = [score for score in turned_away[name] if score == best_refused >= minimum]
         assert not next_group or not fits(scores + next_group, ties, capacity), name
         intakes.append({
             "program": name,
             "capacity": capacity,
-            "cutoff": best_refused + 1,
+            "cutoff": max(minimum, best_refused + 1),
             "lowest_admitted": min(scores, default=None),
             "admitted": len(scores),
             "empty_places": max(capacity - len(scores), 0),
             "over_capacity": max(len(scores) - capacity, 0),
         })
     assert outcome["programs"] == intakes
+    return {name: max(scores, default=-1) for name, scores in turned_away.items()}
 
 
-for make_round in [national_round, one_huge_tie, long_chain]:
+def check_explanation(given, assessed, outcome, best_refused, explanation):
+    minimums = {program["id"]: program.get("minimum_score", 0) for program in given["programs"]}
+    intakes = {intake["program"]: intake for intake in outcome["programs"]}
+    assert explanation["ties"] == outcome["ties"]
+    assert len(explanation["applicants"]) == len(given["applicants"])
+    for applicant, placed, entry in zip(given["applicants"], outcome["placements"], explanation["applicants"]):
+        offer, choices = placed["offer"], []
+        for choice, name in enumerate(applicant["choices"], 1):
+            score, unmet = assessed[applicant["id"], name]
+            if offer and offer["program"] == name:
+                status = "offered"
+            elif offer and offer["choice"] < choice:
+                status = "not_needed"
+            elif unmet:
+                status = "ineligible"
+            elif score < minimums[name]:
+                status = "below_minimum_score"
+            elif intakes[name]["empty_places"] > 0 and score == best_refused[name]:
+                status = "tie_rejected"
+            else:
+                status = "below_cutoff"
+            choices.append({
+                "program": name,
+                "choice": choice,
+                "score": score,
+                "cutoff": intakes[name]["cutoff"],
+                "status": status,
+                "unmet": unmet,
+            })
+        assert entry == {"applicant": applicant["id"], "choices": choices}, applicant["id"]
+
+
+for make_round in [national_round, selective_round, many_exams, one_huge_tie, long_chain]:
     print(make_round.__name__)
     given = make_round()
     with open("round.json", "w") as file:
         json.dump(given, file)
     rejecting = run("place", "round.json", "--ties", "reject")
     admitting = run("place", "round.json", "--ties", "admit")
-    check_outcome(given, "reject", rejecting)
-    check_outcome(given, "admit", admitting)
+    programs = {program["id"]: program for program in given["programs"]}
+    assessed = {
+        (applicant["id"], name): assess(applicant, programs[name])
+        for applicant in given["applicants"]
+        for name in applicant["choices"]
+    }
+    for ties, outcome in [("reject", rejecting), ("admit", admitting)]:
+        best_refused = check_outcome(given, assessed, ties, outcome)
+        check_explanation(given, assessed, outcome, best_refused, run("explain", "round.json", "--ties", ties))
     assert run("compare", "round.json") == {
         "gains": [
             {"applicant": old["applicant"], "if_rejected": old["offer"], "if_admitted": new["offer"]}
