@@ -54,7 +54,8 @@ pub fn score_if_eligible(applicant: Applicant, absent: Set<Text>, program: Progr
   claim if fails :too_large { eligible and exact > max_score }
 
   results = applicant.results
-  missed_weighted = program.weights.any((exam, weight) => weight > 0 and absent.has(exam))
+  missed_weighted =
+    not absent.is_empty() and program.weights.any((exam, weight) => weight > 0 and absent.has(exam))
   reached_minimums = program.minimum_results.all(
     (exam, minimum) => results.get(exam) is some(points) and points >= minimum
   )
