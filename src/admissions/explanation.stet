@@ -1,6 +1,6 @@
 // Why each applicant got or missed each of their choices, read from the published outcome.
 import json { Json }
-import ./outcome { Intake, Offer, Outcome, place, turned_away }
+import ./outcome { Intake, Offer, Outcome, is_cutoff_of, is_placed_by, place, turned_away }
 import ./requirements { Unmet, is_eligible, lists_unmet, unmet_exams }
 import ./round { Program, Round }
 import ./scores { Score, Whole, exact_score }
@@ -112,10 +112,27 @@ pub fn explain_applicant(round: Round, ties: Policy, id: Str) -> Reasons? {
 }
 
 fn reasons_for(round: Round, outcome: Outcome, at: Size) -> Reasons {
+  proved require at < round.applicants.size and outcome.placements.size == round.applicants.size
+  proved require outcome.programs.size == round.programs.size
+  proved require is_placed_by(
+    outcome.placements[at],
+    round.applicants[at],
+    round.market.choices[at],
+    outcome.cutoffs(),
+  )
+  proved require every program, listed in outcome.programs {
+    is_cutoff_of(round, outcome.placements, program, listed.cutoff)
+  }
+
+  claim are_reasons_for(result, round, outcome, at)
+
   applicant = round.applicants[at]
   offer = outcome.placements[at].offer
   var choices = List<Reason>()
   for rank, choice in round.market.choices[at] {
+    invariant choices.size == rank
+    invariant every done, reason in choices { is_reason_for(reason, round, outcome, at, done) }
+
     program = round.programs[choice.program]
     listed = outcome.programs[choice.program]
     choices.push(Reason {

@@ -96,22 +96,26 @@ pub spec fn turned_away(round: Round, placements: [Placement], program: Int, sco
     .count(at => was_turned_away(placements[at], round.market.choices[at], program, score))
 }
 
+// Whether this is the greater of a program's minimum score and one point above the best score that
+// it turned away, or just the minimum if it turned none away.
+pub spec fn is_cutoff_of(round: Round, placements: [Placement], program: Int, cutoff: Int) -> Bool {
+  minimum = round.programs[program].minimum_score
+  (cutoff == minimum
+      or cutoff > minimum and turned_away(round, placements, program, cutoff - 1) > 0)
+    and every score: Score {
+      if turned_away(round, placements, program, score) > 0 { score < cutoff }
+    }
+}
+
 pub fn place(round: Round, ties: Policy) -> Outcome {
   // **Published cutoffs.** They're the lowest that keep every program to its minimum score and
   // within its capacity.
   claim is_feasible(round.market, ties, result.cutoffs())
   claim is_lower_bound(round.market, ties, result.cutoffs())
 
-  // **The number that's published.** It's the greater of the program's minimum score and one point
-  // above the best score that it turned away, or just the minimum if it turned none away.
+  // **The number that's published** follows from the minimum score and who was turned away.
   claim every at, listed in result.programs {
-    minimum = round.programs[at].minimum_score
-    (listed.cutoff == minimum
-        or listed.cutoff > minimum
-          and turned_away(round, result.placements, at, listed.cutoff - 1) > 0)
-      and every score: Score {
-        if turned_away(round, result.placements, at, score) > 0 { score < listed.cutoff }
-      }
+    is_cutoff_of(round, result.placements, at, listed.cutoff)
   }
 
   // **Published placements.** Everyone is listed, and placed by those cutoffs.

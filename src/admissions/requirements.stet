@@ -81,14 +81,16 @@ pub spec fn falls_short(applicant: Applicant, program: Program, exam: Text) -> B
       or applicant.results.get(exam) is some(points) and points < minimum)
 }
 
+spec fn Unmet.is_true_of(self, applicant: Applicant, program: Program) -> Bool {
+  falls_short(applicant, program, @exam)
+    and @result == applicant.results.get(@exam)
+    and @minimum == (program.minimum_results.get(@exam) else 0)
+}
+
 // Whether a list has just the exams where an applicant falls short, with the right figures, once
 // each and in the order of their names.
 pub spec fn lists_unmet(unmet: [Unmet], applicant: Applicant, program: Program) -> Bool {
-  (every listed in unmet {
-    falls_short(applicant, program, listed.exam)
-      and listed.result == applicant.results.get(listed.exam)
-      and listed.minimum == (program.minimum_results.get(listed.exam) else 0)
-  })
+  (every listed in unmet { listed.is_true_of(applicant, program) })
     and (every exam: Text {
       if falls_short(applicant, program, exam) {
         any listed in unmet { listed.exam == exam }
@@ -105,17 +107,47 @@ pub fn unmet_exams(applicant: Applicant, program: Program) -> List<Unmet> {
 
   var unmet = List<Unmet>()
   for exam, minimum in program.minimum_results {
+    invariant every listed in unmet { listed.is_true_of(applicant, program) }
+    invariant every listed in unmet {
+      program.minimum_results.has(listed.exam) and not _rest.has(listed.exam)
+    }
+
+    invariant unmet.all_distinct(listed => listed.exam)
+    invariant every name, _ in program.minimum_results {
+      _rest.has(name)
+        or not falls_short(applicant, program, name)
+        or any listed in unmet { listed.exam == name }
+    }
+
     points = applicant.results.get(exam)
     if points is some(got) and got >= minimum { continue }
     unmet.push(Unmet { exam, result: points, minimum })
   }
 
   for exam, weight in program.weights {
+    invariant every listed in unmet { listed.is_true_of(applicant, program) }
+    invariant every listed in unmet {
+      program.minimum_results.has(listed.exam) or not _rest.has(listed.exam)
+    }
+
+    invariant unmet.all_distinct(listed => listed.exam)
+    invariant every name: Text {
+      if falls_short(applicant, program, name)
+          and (program.minimum_results.has(name) or not _rest.has(name)) {
+        any listed in unmet { listed.exam == name }
+      }
+    }
+
     if weight == 0 or applicant.results.has(exam) or program.minimum_results.has(exam) { continue }
     unmet.push(Unmet { exam, result: none, minimum: 0 })
   }
 
   // Texts are compared by their UTF-8 bytes, which is the order of their code points.
+  spec found = unmet
   unmet.sort_by(listed => listed.exam[..])
+  proof permutation_distinct(unmet, found, listed => listed.exam)
+  prove every at in 1..unmet.size { unmet[at - 1].exam <= unmet[at].exam }
+  prove every at in 1..unmet.size { unmet[at - 1].exam != unmet[at].exam }
+  prove every listed in unmet { listed.is_true_of(applicant, program) }
   unmet
 }
