@@ -99,3 +99,20 @@ test "the order of the programs and applicants changes nothing for anyone" {
   expect given.programs.all(intake => shuffled.programs.has(intake))
   expect given.placements.all(placed => shuffled.placements.has(placed))
 }
+
+test "failing an exam places everyone as if the programs that need it hadn't been chosen" {
+  var rng = random.new(each(0..20))
+  round = crowded_round(edit rng)
+  var programs = copy round.programs, applicants = copy round.applicants
+  programs[0].minimum_results["math"] = 3
+  for edit shortened in applicants {
+    if shortened.results["math"] < 3 { shortened.choices.retain(id => id != "a") }
+  }
+
+  ties = each(Policy.all)
+  failing = place(Round(programs, round.applicants), ties)
+  without = place(Round(round.programs, applicants), ties)
+  expect failing.programs == without.programs
+  expect failing.placements.map(placed => placed.offer?.program)
+    == without.placements.map(placed => placed.offer?.program)
+}

@@ -2,13 +2,94 @@
 // claims read the round as it was given and the offers as they're published.
 part proofs/promises
 
-import ./market { Seat }
+import ./explanation { explain }
+import ./market { Seat, seat }
 import ./outcome { Placement, is_placed_by, place, scores_offered, turned_away, was_turned_away }
-import ./requirements { is_eligible }
-import ./round { Round }
+import ./requirements { Unmet, falls_short, has_no_unknown_exam, is_eligible, lists_unmet }
+import ./round { Applicant, Program, Round }
 import ./scores { Score, Whole, exact_score }
 import ./ties {
   Policy, admitted, admitted_above, is_feasible, is_lower_bound, is_within_capacity, seats_under,
+}
+
+// **Requirements.** If I'm offered a program, I sat every exam that it weights, passed every exam
+// that it sets a minimum for, and reached its minimum score. This doesn't use `is_eligible`.
+pub proof fn offers_meet_requirements(round: Round, ties: Policy, program: Size, me: Size) {
+  require program < round.programs.size, me < round.applicants.size
+
+  spec wanted = round.programs[program]
+  spec mine = round.applicants[me]
+  claim if place(round, ties) returns outcome
+      and outcome.placements[me].offer?.program == wanted.id {
+    exact_score(wanted.weights, mine.results) >= wanted.minimum_score
+      and (every exam, weight in wanted.weights {
+        weight == 0 or mine.results.has(exam) and not mine.absent.has(exam)
+      })
+      and every exam, minimum in wanted.minimum_results {
+        mine.results.get(exam) is some(points) and points >= minimum and not mine.absent.has(exam)
+      }
+  }
+
+  if place(round, ties) returns outcome
+      and outcome.placements[me].offer is some(offer)
+      and offer.program == wanted.id {
+    prove round.market.choices[me][offer.choice - 1].program == program
+    prove is_eligible(mine, wanted)
+    prove has_no_unknown_exam(mine, wanted)
+  }
+}
+
+// **An ineligible choice changes nothing for others.** If I had left it off my list, every cutoff
+// and everyone else's offer would be the same.
+pub proof fn ineligible_choice_changes_nothing(
+  round: Round,
+  shortened: Round,
+  ties: Policy,
+  program: Size,
+  me: Size,
+  rank: Size,
+) {
+  require program < round.programs.size, me < round.applicants.size
+
+  spec mine = round.applicants[me]
+
+  require mine.choices.get(rank) == round.programs[program].id
+  require not is_eligible(mine, round.programs[program])
+  require is_without_choice(round, shortened, me, rank)
+
+  claim if place(round, ties) returns given and place(shortened, ties) returns other {
+    given.cutoffs() == other.cutoffs()
+      and every at, placed in given.placements { at == me or placed == other.placements[at] }
+  }
+
+  if place(round, ties) returns given and place(shortened, ties) returns other {
+    same_seats_without_choice(round, shortened, program, me, rank, given.cutoffs())
+    same_seats_without_choice(round, shortened, program, me, rank, other.cutoffs())
+    prove is_feasible(shortened.market, ties, given.cutoffs())
+    prove is_feasible(round.market, ties, other.cutoffs())
+    prove given.cutoffs() == other.cutoffs()
+    prove every at, choices in round.market.choices {
+      at == me or choices == shortened.market.choices[at]
+    } by {
+      if at != me { same_choices(round, shortened, at) }
+    }
+  }
+}
+
+// Whether two rounds are the same, except that the second lacks one choice of one applicant.
+spec fn is_without_choice(round: Round, shortened: Round, me: Int, rank: Int) -> Bool {
+  identical(shortened.programs, round.programs)
+    and shortened.applicants.size == round.applicants.size
+    and every at, given in round.applicants {
+      other = shortened.applicants[at]
+      identical(other, Applicant { ..given, choices: other.choices })
+        and other.choices
+          == if at == me and 0 <= rank < given.choices.size {
+            given.choices.without(rank)
+          } else {
+            given.choices
+          }
+    }
 }
 
 // **Ties stay together.** If someone is offered a program that I chose and am eligible for, and my
@@ -71,5 +152,45 @@ pub proof fn no_place_is_wasted(round: Round, ties: Policy, program: Size) {
 
   if place(round, ties) returns outcome and outcome.programs[program].cutoff > minimum {
     next_group_overflows(round, ties, outcome.cutoffs(), outcome.placements, program)
+  }
+}
+
+// **No reason misleads.** I'm only told that I was offered a choice if I meet its cutoff, and that
+// my score was too low if I don't. I have unmet exams just when I have no score. I'm only told that
+// a tie was rejected under that policy, and when my group really was too large for the empty
+// places.
+pub proof fn no_reason_misleads(round: Round, ties: Policy, me: Size, rank: Size) {
+  require me < round.applicants.size, rank < round.applicants[me].choices.size
+
+  spec program = round.market.choices[me][rank].program
+  claim if explain(round, ties) returns explained and place(round, ties) returns outcome {
+    reason = explained.applicants[me].choices[rank]
+    offer = outcome.placements[me].offer
+    empty_places = outcome.programs[program].empty_places
+    reason.unmet.is_empty() == (reason.score is not none) and match reason.status {
+      :offered => reason.score is some(score)
+        and score >= reason.cutoff
+        and offer is some(got)
+        and got.program == reason.program
+        and got.choice == reason.choice
+        and got.score == score
+      :not_needed => offer is some(got) and got.choice < reason.choice
+      :ineligible => reason.score is none
+      :below_minimum_score | :below_cutoff => reason.score is some(score) and score < reason.cutoff
+      :tie_rejected => ties is :reject
+        and reason.score is some(score)
+        and score < reason.cutoff
+        and 0 < empty_places < turned_away(round, outcome.placements, program, score)
+    }
+  }
+
+  no_place_is_wasted(round, ties, program)
+  if explain(round, ties) returns explained and place(round, ties) returns _ {
+    prove has_no_unknown_exam(round.applicants[me], round.programs[program])
+    unmet_is_empty_if_eligible(
+      explained.applicants[me].choices[rank].unmet,
+      round.applicants[me],
+      round.programs[program],
+    )
   }
 }

@@ -85,3 +85,49 @@ proof fn next_group_overflows(
   prove not is_within_capacity(later, ties, program, round.market.capacities[program])
   prove admitted(later, program) <= admitted(seats, program) + group
 }
+
+// An applicant's choices are scored from just their own entry and the programs.
+proof fn same_choices(round: Round, other: Round, at: Int) {
+  require identical(other.programs, round.programs)
+  require 0 <= at < round.applicants.size, at < other.applicants.size
+  require identical(other.applicants[at], round.applicants[at])
+  claim other.market.choices[at] == round.market.choices[at]
+}
+
+// An ineligible choice meets no cutoff, so any cutoffs seat everyone the same way without it.
+proof fn same_seats_without_choice(
+  round: Round,
+  shortened: Round,
+  program: Size,
+  me: Size,
+  rank: Size,
+  cutoffs: [Whole],
+) {
+  require program < round.programs.size, me < round.applicants.size
+  require round.applicants[me].choices.get(rank) == round.programs[program].id
+  require not is_eligible(round.applicants[me], round.programs[program])
+  require is_without_choice(round, shortened, me, rank)
+  claim seats_under(shortened.market, cutoffs) == seats_under(round.market, cutoffs)
+
+  spec mine = round.market.choices[me]
+  prove mine[rank].score is none
+  prove shortened.market.choices[me] == mine.without(rank)
+  prove seat(mine.without(rank), cutoffs) == seat(mine, cutoffs)
+  prove every at, choices in round.market.choices {
+    at == me or choices == shortened.market.choices[at]
+  } by {
+    if at != me { same_choices(round, shortened, at) }
+  }
+}
+
+proof fn unmet_is_empty_if_eligible(unmet: [Unmet], applicant: Applicant, program: Program) {
+  require lists_unmet(unmet, applicant, program), has_no_unknown_exam(applicant, program)
+  claim unmet.is_empty() == is_eligible(applicant, program)
+
+  if unmet.is_empty() {
+    prove every exam in applicant.absent { not falls_short(applicant, program, exam) }
+    prove every exam, _ in program.minimum_results { not falls_short(applicant, program, exam) }
+  } else {
+    prove falls_short(applicant, program, unmet[0].exam)
+  }
+}
