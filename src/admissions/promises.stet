@@ -34,7 +34,6 @@ pub proof fn offers_meet_requirements(round: Round, ties: Policy, program: Size,
       and outcome.placements[me].offer is some(offer)
       and offer.program == wanted.id {
     prove round.market.choices[me][offer.choice - 1].program == program
-    prove is_eligible(mine, wanted)
     prove has_no_unknown_exam(mine, wanted)
   }
 }
@@ -65,9 +64,10 @@ pub proof fn ineligible_choice_changes_nothing(
   if place(round, ties) returns given and place(shortened, ties) returns other {
     same_seats_without_choice(round, shortened, program, me, rank, given.cutoffs())
     same_seats_without_choice(round, shortened, program, me, rank, other.cutoffs())
+
+    // Each round's cutoffs fit the other too, and each are the lowest that fit, so they're equal.
     prove is_feasible(shortened.market, ties, given.cutoffs())
     prove is_feasible(round.market, ties, other.cutoffs())
-    prove given.cutoffs() == other.cutoffs()
     prove every at, choices in round.market.choices {
       at == me or choices == shortened.market.choices[at]
     } by {

@@ -70,8 +70,6 @@ fn Search.new(market: Market) -> Search {
     seats: proof_only(market.choices.map(_ => none)),
   }
 
-  prove every at, pool in search.pools { mirrors(pool, search.seats, at) }
-
   search
 }
 

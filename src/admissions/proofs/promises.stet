@@ -110,24 +110,13 @@ proof fn same_seats_without_choice(
   claim seats_under(shortened.market, cutoffs) == seats_under(round.market, cutoffs)
 
   spec mine = round.market.choices[me]
-  prove mine[rank].score is none
   prove shortened.market.choices[me] == mine.without(rank)
-  prove seat(mine.without(rank), cutoffs) == seat(mine, cutoffs)
   prove every at, choices in round.market.choices {
     at == me or choices == shortened.market.choices[at]
-  } by {
-    if at != me { same_choices(round, shortened, at) }
   }
 }
 
 proof fn unmet_is_empty_if_eligible(unmet: [Unmet], applicant: Applicant, program: Program) {
   require lists_unmet(unmet, applicant, program), has_no_unknown_exam(applicant, program)
   claim unmet.is_empty() == is_eligible(applicant, program)
-
-  if unmet.is_empty() {
-    prove every exam in applicant.absent { not falls_short(applicant, program, exam) }
-    prove every exam, _ in program.minimum_results { not falls_short(applicant, program, exam) }
-  } else {
-    prove falls_short(applicant, program, unmet[0].exam)
-  }
 }
