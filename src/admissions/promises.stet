@@ -3,9 +3,9 @@
 part proofs/promises
 
 import ./explanation { explain }
-import ./market { Seat, seat }
+import ./market { Seat }
 import ./outcome { Placement, is_placed_by, place, scores_offered, turned_away, was_turned_away }
-import ./requirements { Unmet, falls_short, has_no_unknown_exam, is_eligible, lists_unmet }
+import ./requirements { Unmet, has_no_unknown_exam, is_eligible, lists_unmet }
 import ./round { Applicant, Program, Round }
 import ./scores { Score, Whole, exact_score }
 import ./ties {
