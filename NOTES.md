@@ -25,11 +25,11 @@ None.
 - A place that's left empty by a rejected tie isn't offered to anyone with a lower score.
 - A program with no places admits nobody, under either policy.
 - One tie policy covers the whole round.
-- A round is refused if a chosen program needs an exam that's in neither the applicant's `results`
-  nor their `absent`, even if that choice is ineligible anyway. Otherwise a lost result or a
-  misspelled exam could cost someone a place unnoticed.
-- A round is refused if an exam is in both an applicant's `results` and their `absent`, even if no
-  program needs it or they have no choices.
+- A needed exam that's in neither `results` nor `absent` refuses the round even if that choice is
+  ineligible anyway. Otherwise a lost result or a misspelled exam could cost someone a place
+  unnoticed.
+- An exam that's in both refuses the round even if no program needs it, or the applicant has no
+  choices. The library reports it as `Problem.absent_with_result`.
 - A round is also refused if an id is used twice, a choice is repeated or names no program, or the
   JSON has a field that we don't know. Ids and exam names are compared exactly, including case.
 - A number in the JSON can't have a point or an exponent, so `90.0` is refused.

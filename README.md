@@ -12,6 +12,7 @@ applicants move down their lists. When a group of equal scores only partly fits,
     stet build
     tmp/main place examples/round.json --ties reject
     tmp/main compare examples/round.json
+    tmp/main explain examples/round.json --ties reject --applicant bo
 
 The input is JSON, from a file or from standard input (`-`). Every number is whole and at least 0,
 and the favorite choice comes first. [examples/round.json](examples/round.json) has a tie in it.
@@ -23,22 +24,54 @@ and the favorite choice comes first. [examples/round.json](examples/round.json) 
 }
 ```
 
-Both commands print JSON, with programs and applicants in the input's order.
+Three more fields set entry requirements. Each may be left out, but can't be null.
+
+| Field | Example | Meaning |
+|-|-|-|
+| A program's `minimum_score` | `60` | Its cutoff is never lower, even if places stay empty. The default is 0 |
+| A program's `minimum_results` | `{"english": 50, "interview": 0}` | The lowest passing result for each exam, weighted or not. 0 means that it must be sat |
+| An applicant's `absent` | `["essay"]` | The exams that they didn't sit. A repeat counts once |
+
+A program *needs* the exams that it weights above 0 or names in `minimum_results`. A choice is
+*ineligible* if the applicant was absent from a needed exam, or is below its minimum result. It then
+has no score, joins no tie and moves no cutoff, and their other choices keep their numbers. The
+round is refused if a needed exam is in neither `results` nor `absent`, or any exam is in both.
+
+**Two warnings.**
+
+- A program without weights scores everyone 0, so it ties everyone. If it's oversubscribed, it takes
+  them all under `admit`, and nobody under `reject`.
+- Scores are printed as exact numbers. Reading scores above 2^53 as floats, as JavaScript does,
+  rounds them, and could show a rejected applicant as meeting the cutoff.
+
+All three commands print JSON, with programs and applicants in the input's order.
 
 - **`place`** gives `programs` and `placements`.
   - A program has its `capacity`, `cutoff`, `lowest_admitted` score, and the counts `admitted`,
-    `empty_places` and `over_capacity`. The cutoff is one point above the best score that it turned
-    away, or 0 if it turned nobody away.
+    `empty_places` and `over_capacity`. The cutoff is the greater of its `minimum_score` and one
+    point above the best score that it turned away, or just `minimum_score` if it turned none away.
   - A placement has an `offer`, with the `program`, the `choice` (1 is the favorite) and the
     `score`. The offer is null for someone who meets none of their cutoffs.
 - **`compare`** gives `gains`, which lists everyone who does better if ties are admitted, with their
   offer under each policy. Nobody does better if ties are rejected. `programs_if_rejected` and
   `programs_if_admitted` have each program's figures.
+- **`explain`** gives `ties` and `applicants`, each with `applicant` and `choices`, favorite first.
+  With `--applicant ID` it lists only that person, from the same whole round. Write
+  `--applicant=ID` if the id may start with a dash. A choice has:
+  - `program`, `choice`, `score` (null if it's ineligible) and `cutoff`.
+  - `status`, the first that applies of `offered`, `not_needed` (they ranked it below their offer),
+    `ineligible`, `below_minimum_score`, `tie_rejected` (the program has empty places, and theirs is
+    the best score that it turned away) and `below_cutoff`.
+  - `unmet`, whatever the status: each needed `exam` that they missed or failed, with their `result`
+    (null if absent) and its `minimum` (0 if none is set), ordered by the code points of its name.
 
 It exits with 1 if the round has a mistake, and then prints only the first one, on standard error.
-It exits with 2 for a wrong option or an unreadable file, and with 3 if its answer was lost.
+It exits with 2 for a wrong option, an unreadable file or an unknown `--applicant`, and with 3 if
+its answer was lost.
 
-A million applicants with ten choices each, among 10,000 programs, took about 10 s and 1.4 GB.
+A million applicants with ten choices each, among 10,000 programs, took under 10 s and 1.5 GB
+to place or compare, or to explain one person. Explaining everyone took 10 to 20 s and up to 6.5 GB,
+and printed up to 2.7 GB.
 
 ## The library
 
@@ -53,33 +86,41 @@ and [examples/library.stet](examples/library.stet) is a whole program that uses 
 | `Round(programs, applicants)` | Checks and scores a round, or fails with a `Problem` |
 | `place(round, :reject)` or `:admit` | Returns the cutoffs and placements |
 | `compare(round)` | Returns who gains, and the programs under both policies |
+| `explain(round, ties)` | Places the round once, and returns everyone's reasons |
+| `explain_applicant(round, ties, id)` | Places the round, and returns one person's reasons, or none for an unknown id |
 
 ## What's proved
 
-These hold for the library's three calls, on every input and under both policies.
+These hold for the library's five calls, on every input and under both policies.
 
-**The round** ([round.stet](src/admissions/round.stet))
+**The round** ([round.stet](src/admissions/round.stet),
+[requirements.stet](src/admissions/requirements.stet))
 
 - A round is accepted exactly when no id is used twice, every choice names a program, nobody
-  repeats a choice, no needed result is missing, and no choice scores above
-  9,223,372,036,854,775,806.
+  repeats a choice, every needed exam is in `results` or `absent`, no exam is in both, and no
+  eligible choice scores above 9,223,372,036,854,775,806.
 - A refusal names a mistake that the round really has, with the right applicant, program and exam.
-- Each score is exactly the sum of that program's weights times the applicant's results.
+- A choice has a score exactly when it's eligible, and that score is exactly the sum of the
+  program's weights times the applicant's results.
 
 **The outcome** ([outcome.stet](src/admissions/outcome.stet),
 [promises.stet](src/admissions/promises.stet))
 
-- Everyone is placed in their highest choice whose published cutoff they meet, and is unplaced only
-  if they meet none.
-- If someone is offered a program, everyone who chose it and has an equal or higher score there is
-  offered it too, or a choice that they ranked higher. So a tie is never split.
+- Nobody is offered a program unless they sat every exam that it needs, and reached its minimum
+  results and its minimum score.
+- Leaving an ineligible choice off someone's list would change no cutoff, and nobody else's offer.
+- Everyone is placed in their highest eligible choice whose published cutoff they meet, and is
+  unplaced only if there's none.
+- If someone is offered a program, everyone who chose it, is eligible and has an equal or higher
+  score there is offered it too, or a choice that they ranked higher. So a tie is never split.
 - Under `reject`, no program makes more offers than it has places. Under `admit`, nobody gets into a
   program that higher scores have already filled, so only its last tied group can overflow.
-- No other cutoffs that keep to that rule are lower at any program.
-- A program that turned anyone away has no empty places, unless the policy is `reject` and the best
-  of those people are a tied group that's too large for them.
-- Each cutoff is one point above the best score that the program turned away, or 0 if it turned
-  nobody away.
+- No other cutoffs that keep to that rule and to the minimum scores are lower at any program.
+- A program that turned away an eligible applicant who reached its minimum score has no empty
+  places, unless the policy is `reject` and the best of those people are a tied group that's too
+  large for them.
+- Each cutoff is the greater of the program's minimum score and one point above the best score that
+  it turned away, or just the minimum if it turned none away.
 - Every program is listed with its own `capacity`. Its `admitted`, `lowest_admitted`,
   `empty_places` and `over_capacity` agree with the published offers, and `ties` is the policy that
   was asked for.
@@ -90,8 +131,21 @@ These hold for the library's three calls, on every input and under both policies
 - `gains` has exactly the applicants whose offer differs between the policies, and the two lists of
   programs are those that `place` gives.
 
-**There's always an answer.** `Round`, `place` and `compare` end, and never crash, unless memory
-runs out. `place` and `compare` can't refuse a round that `Round` accepted.
+**The reasons** ([explanation.stet](src/admissions/explanation.stet),
+[promises.stet](src/admissions/promises.stet))
+
+- `explain` lists every choice of every applicant, in order, with its own score, the cutoff that
+  `place` publishes, and the first status that applies, judged by the offers that `place` publishes.
+- `unmet` has exactly the needed exams that were missed or failed, once each, with the right result
+  and minimum, and sorted by name. It's empty just when the choice has a score.
+- An `offered` choice is the published offer, and meets its cutoff. A score that's given as the
+  reason is below the cutoff. `tie_rejected` only appears under `reject`, for a tied group that's
+  larger than the empty places.
+- `explain_applicant` answers exactly when the id is in the round, and its entry keeps to the first
+  two of these rules, for that applicant.
+
+**There's always an answer.** All five calls end, and never crash, unless memory runs out. The other
+four can't refuse a round that `Round` accepted.
 
 The proofs start at the lists that `Round` is given, and stop at the values that the library
 returns. They rely on the claims of Stet's standard library, and say nothing about time or memory.
@@ -102,12 +156,13 @@ returns. They rely on the claims of Stet's standard library, and say nothing abo
   the library returned and doesn't crash.
 - That another project can add the library and call it.
 - The wording of a refusal, and that it's about the first of several mistakes.
+- That sorting exams by name puts them in the order of their code points.
 - That the order of the programs and applicants changes nobody's place.
 - That large rounds finish. The time and memory above were measured by hand.
 
-That no result, weight or capacity is negative is checked at run time. The command refuses such a
-file. The library's types can't hold such a number, so a caller that builds one panics.
+That no result, weight, minimum or capacity is negative is checked at run time. The command refuses
+such a file. The library's types can't hold such a number, so a caller that builds one panics.
 
 The tests also compare the cutoffs with two slow models, and test/large.py checks the built
-program's whole output on rounds of 50,000 applicants. [NOTES.md](NOTES.md) has the decisions that
-the spec left open.
+program's whole output on rounds of 50,000 applicants or exams. [NOTES.md](NOTES.md) has the
+decisions that the spec left open.
