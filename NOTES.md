@@ -1,7 +1,12 @@
 # Notes
 
 ## Open questions about the spec
-None.
+- **Where does the bonus go if someone's first choice is ineligible?** To their highest eligible
+  choice, if that program has one. Read strictly, the ticket for `first_choice_bonus` gives them
+  none, but that breaks rule 2. Say that art has 1 place and a bonus of 5, ann (70) chooses law and
+  then art, and bo (72) chooses art. If ann is ineligible for law, listing it would cost her the
+  bonus, and so hand her place to bo. So she scores 75 at art, though it's her choice 2. The
+  alternative is to give a bonus only at choice 1, and to make that an exception to rule 2.
 
 ## Rules that must always hold
 1. I'm never offered a program whose requirements I miss: an exam that it needs, a minimum result
@@ -13,13 +18,15 @@ None.
    admit policy, and then only if a place was still free for that group.
 6. No cutoff is higher than its program's minimum score and capacity require, so I'm never turned
    away needlessly.
-7. My score at an eligible choice is exactly the sum of each weight times my result. It's never
-   rounded or wrapped. An ineligible choice has no score.
+7. My score at an eligible choice is exactly the sum of each weight times my result, plus any bonus
+   that I'm due. It's never rounded or wrapped. An ineligible choice has no score.
 8. The comparison names exactly those who get a better choice when ties are admitted, and nobody
    gets a worse one.
 9. A round with no mistake always gets an answer, and a round with one never does.
 10. The figures that are published beside a cutoff agree with the published offers.
 11. My explanation is true, and agrees with the published offers and cutoffs.
+12. I get a bonus at one program at most, which is my highest eligible choice. If my score is too
+    low there, even for its minimum score, I don't take a bonus on to the next.
 
 ## Other rules
 - A place that's left empty by a rejected tie isn't offered to anyone with a lower score.
@@ -35,7 +42,10 @@ None.
 - A number in the JSON can't have a point or an exponent, so `90.0` is refused.
 - A result or an absence that no chosen program needs is ignored.
 - An applicant may have no choices, and is then unplaced, with no choices to explain.
-- Only `minimum_score`, `minimum_results` and `absent` may be left out of the JSON.
+- Only `minimum_score`, `minimum_results`, `first_choice_bonus` and `absent` may be left out of the
+  JSON.
+- A bonus can be as large as any other number. It only refuses the round if it takes someone's score
+  over the limit.
 - `--ties` has to be given exactly once, since the policy decides who gets in. `--applicant` can be
   given at most once.
 - If a round has a mistake, `explain --applicant` reports that, whether or not the id is known.
