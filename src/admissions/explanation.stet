@@ -2,8 +2,8 @@
 import json { Json }
 import ./outcome { Intake, Offer, Outcome, is_cutoff_of, is_placed_by, place, turned_away }
 import ./requirements { Unmet, is_eligible, lists_unmet, unmet_exams }
-import ./round { Program, Round }
-import ./scores { Score, Whole, exact_score }
+import ./round { Program, Round, score_at }
+import ./scores { Score, Whole }
 import ./ties { Policy }
 
 // A choice has the first of these that applies.
@@ -47,7 +47,7 @@ spec fn is_reason_for(reason: Reason, round: Round, outcome: Outcome, at: Int, r
   program = round.programs[choice.program]
   listed = outcome.programs[choice.program]
   offer = outcome.placements[at].offer
-  score = exact_score(program.weights, applicant.results)
+  score = score_at(applicant, round.programs, program)
   status: Status = if offer?.program == program.id {
     :offered
   } else if offer is some(got) and got.choice < rank + 1 {

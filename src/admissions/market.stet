@@ -2,7 +2,7 @@
 // Programs and applicants are known here by their positions.
 import ./scores { Score, Whole }
 
-// One of an applicant's choices, with their score by that program's weights. It has no score if
+// One of an applicant's choices, with their score there, including any bonus. It has no score if
 // they're ineligible there, and then it meets no cutoff.
 pub data Application { program: Size, score: Score? }
 

@@ -6,8 +6,8 @@ import ./explanation { explain }
 import ./market { Seat }
 import ./outcome { Placement, is_placed_by, place, scores_offered, turned_away, was_turned_away }
 import ./requirements { Unmet, has_no_unknown_exam, is_eligible, lists_unmet }
-import ./round { Applicant, Program, Round }
-import ./scores { Score, Whole, exact_score }
+import ./round { Applicant, Program, Round, score_at }
+import ./scores { Score, Whole }
 import ./ties {
   Policy, admitted, admitted_above, is_feasible, is_lower_bound, is_within_capacity, seats_under,
 }
@@ -21,7 +21,7 @@ pub proof fn offers_meet_requirements(round: Round, ties: Policy, program: Size,
   spec mine = round.applicants[me]
   claim if place(round, ties) returns outcome
       and outcome.placements[me].offer?.program == wanted.id {
-    exact_score(wanted.weights, mine.results) >= wanted.minimum_score
+    score_at(mine, round.programs, wanted) >= wanted.minimum_score
       and (every exam, weight in wanted.weights {
         weight == 0 or mine.results.has(exam) and not mine.absent.has(exam)
       })
@@ -105,8 +105,8 @@ pub proof fn nobody_is_passed_over(
   require program < round.programs.size, me < round.applicants.size, rival < round.applicants.size
 
   spec wanted = round.programs[program]
-  spec my_score = exact_score(wanted.weights, round.applicants[me].results)
-  spec their_score = exact_score(wanted.weights, round.applicants[rival].results)
+  spec my_score = score_at(round.applicants[me], round.programs, wanted)
+  spec their_score = score_at(round.applicants[rival], round.programs, wanted)
   spec my_choices = round.applicants[me].choices
   claim if place(round, ties) returns outcome
       and outcome.placements[rival].offer?.program == wanted.id

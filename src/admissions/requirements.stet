@@ -34,15 +34,19 @@ pub spec fn is_eligible(applicant: Applicant, program: Program) -> Bool {
     }
 }
 
-// Returns the applicant's score at a program, or none if they're ineligible there. `absent` is
-// their own list as a Set, so that a long one isn't searched for each exam.
-pub fn score_if_eligible(applicant: Applicant, absent: Set<Text>, program: Program) -> Score?
-    fails ScoreProblem {
+// Returns the applicant's score at a program, with `bonus` in it, or none if they're ineligible
+// there. `absent` is their own list as a Set, so that a long one isn't searched for each exam.
+pub fn score_if_eligible(
+  applicant: Applicant,
+  absent: Set<Text>,
+  program: Program,
+  bonus: Whole,
+) -> Score? fails ScoreProblem {
   proved require every exam: Text { absent.has(exam) == applicant.absent.has(exam) }
   proved require every exam in applicant.absent { not applicant.results.has(exam) }
 
   // **Eligibility.** Just the eligible choices have a score, so only they can have too large a one.
-  spec exact = exact_score(program.weights, applicant.results)
+  spec exact = exact_score(program.weights, applicant.results) + bonus
   spec eligible = is_eligible(applicant, program)
   claim if succeeds {
     if result is some(score) { eligible and score == exact } else { not eligible }
@@ -59,7 +63,11 @@ pub fn score_if_eligible(applicant: Applicant, absent: Set<Text>, program: Progr
   reached_minimums = program.minimum_results.all(
     (exam, minimum) => results.get(exam) is some(points) and points >= minimum
   )
-  if reached_minimums and not missed_weighted { return weighted_score(program.weights, results) }
+  if reached_minimums and not missed_weighted {
+    sum = weighted_score(program.weights, results)
+    if bonus > max_score - sum { fail :too_large }
+    return sum + bonus
+  }
 
   // A lost result or a misspelled exam is still a mistake, though it couldn't save this choice.
   for exam, weight in program.weights {

@@ -8,7 +8,7 @@ const law = Program {
 
 fn score_at_law(results: List<(Text, Whole)>, absent: List<Text> = []) -> Score? {
   ann = Applicant { id: "ann", results: Map.of_pairs(results), choices: ["law"], absent }
-  score_if_eligible(ann, Set.of(absent), law)
+  score_if_eligible(ann, Set.of(absent), law, bonus: 0)
 }
 
 test "a minimum result has to be reached, and adds nothing to the score" {

@@ -10,6 +10,7 @@ pub data Program is Json {
   weights: ByExam,
   minimum_score: Whole = 0,
   minimum_results: ByExam = Map(),  // the lowest passing results, where 0 means "has to be sat"
+  first_choice_bonus: Whole = 0,  // added to the score of those whose highest eligible choice it is
 }
 
 pub data Applicant is Json {
@@ -64,22 +65,39 @@ pub type Round {
   // However a round is made, it has no mistake.
   claim is_valid(@programs, @applicants)
 
-// A score fits if a cutoff can be set above it, and an ineligible choice has none. This doesn't use
-// the code's own `max_score`, so that lowering that limit can't go unnoticed.
-spec fn score_fits(applicant: Applicant, program: Program) -> Bool {
-  not is_eligible(applicant, program)
-    or exact_score(program.weights, applicant.results) < Int.max_value()
+pub spec fn is_eligible_for(applicant: Applicant, programs: [Program], id: Text) -> Bool {
+  any program in programs { program.id == id and is_eligible(applicant, program) }
 }
 
-spec fn can_be_scored(applicant: Applicant, program: Program) -> Bool {
-  has_no_unknown_exam(applicant, program) and score_fits(applicant, program)
+// Whether this is an applicant's highest eligible choice. An ineligible one is passed over, since
+// it would otherwise cost them a bonus, and so change other people's places.
+pub spec fn puts_first(applicant: Applicant, programs: [Program], id: Text) -> Bool {
+  applicant.choices.first_where(chosen => is_eligible_for(applicant, programs, chosen)) == id
+}
+
+// An applicant's weighted sum at one of the programs, plus any bonus that they're due there.
+pub spec fn score_at(applicant: Applicant, programs: [Program], program: Program) -> Int {
+  bonus = if puts_first(applicant, programs, program.id) { program.first_choice_bonus } else { 0 }
+  exact_score(program.weights, applicant.results) + bonus
+}
+
+// A score fits if a cutoff can be set above it, and an ineligible choice has none. This doesn't use
+// the code's own `max_score`, so that lowering that limit can't go unnoticed.
+spec fn score_fits(applicant: Applicant, programs: [Program], program: Program) -> Bool {
+  not is_eligible(applicant, program) or score_at(applicant, programs, program) < Int.max_value()
+}
+
+spec fn can_be_scored(applicant: Applicant, programs: [Program], program: Program) -> Bool {
+  has_no_unknown_exam(applicant, program) and score_fits(applicant, programs, program)
 }
 
 spec fn is_valid_applicant(applicant: Applicant, programs: [Program]) -> Bool {
   (every exam in applicant.absent { not applicant.results.has(exam) })
     and applicant.choices.all_distinct(id => id)
     and every id in applicant.choices {
-      any program in programs { program.id == id and can_be_scored(applicant, program) }
+      any program in programs {
+        program.id == id and can_be_scored(applicant, programs, program)
+      }
     }
 }
 
@@ -101,7 +119,7 @@ pub spec fn are_choices_of(
       and programs[choice.program].id == applicant.choices[rank]
       and (choice.score is not none) == is_eligible(applicant, programs[choice.program])
       and if choice.score is some(score) {
-        score == exact_score(programs[choice.program].weights, applicant.results)
+        score == score_at(applicant, programs, programs[choice.program])
       } else {
         true
       }
@@ -129,7 +147,9 @@ spec fn has_mistake(applicant: Applicant, programs: [Program], problem: Problem)
       and any program in programs { program.id == id and is_unknown(applicant, program, exam) }
     :score_too_large(who, id) => applicant.id == who
       and applicant.choices.has(id)
-      and any program in programs { program.id == id and not score_fits(applicant, program) }
+      and any program in programs {
+        program.id == id and not score_fits(applicant, programs, program)
+      }
     :absent_with_result(who, exam) =>
       applicant.id == who and applicant.absent.has(exam) and applicant.results.has(exam)
   }
@@ -206,7 +226,7 @@ fn scored_choices(
   }
 
   absent = Set.of(applicant.absent)
-  var chosen = Set<Size>(), choices = List<Application>()
+  var chosen = Set<Size>(), choices = List<Application>(), has_eligible_choice = false
   for rank, id in applicant.choices {
     // This only makes the proof quicker.
     invariant every at in chosen {
@@ -215,13 +235,15 @@ fn scored_choices(
 
     program = positions.get(id) else fail :unknown_program(applicant.id, id)
     if not chosen.add(program) { fail :repeated_choice(applicant.id, id) }
-    score = score_if_eligible(applicant, absent, programs[program]) catch problem {
+    bonus = if has_eligible_choice { 0 } else { programs[program].first_choice_bonus }
+    score = score_if_eligible(applicant, absent, programs[program], bonus) catch problem {
       match problem {
         :missing_result(exam) => fail :missing_result(applicant.id, id, exam)
         :too_large => fail :score_too_large(applicant.id, id)
       }
     }
 
+    if score is not none { has_eligible_choice = true }
     choices.push(Application { program, score })
   }
 
