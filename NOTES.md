@@ -4,7 +4,7 @@
 - **Where does the bonus go if someone's first choice is ineligible?** To their highest eligible
   choice, if that program has one. Read strictly, the ticket for `first_choice_bonus` gives them
   none, but that breaks rule 2. Say that art has 1 place and a bonus of 5, ann (70) chooses law and
-  then art, and bo (72) chooses art. If ann is ineligible for law, listing it would cost her the
+  then art, and bo (68) chooses art. If ann is ineligible for law, listing it would cost her the
   bonus, and so hand her place to bo. So she scores 75 at art, though it's her choice 2. The
   alternative is to give a bonus only at choice 1, and to make that an exception to rule 2.
 

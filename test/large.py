@@ -43,6 +43,15 @@ def selective_round():
     return given
 
 
+def bonus_round():
+    """A selective round in which most programs give a bonus."""
+    rng = random.Random(3)
+    given = selective_round()
+    for program in given["programs"]:
+        program["first_choice_bonus"] = rng.choice([0, 1, 5, 50])
+    return given
+
+
 def many_exams():
     """A program needs a great many exams, which one applicant missed and another failed."""
     ones = {f"e{n}": 1 for n in range(SIZE)}
@@ -86,7 +95,7 @@ def fits(scores, ties, capacity):
 
 
 def assess(applicant, program):
-    """Returns an applicant's score at a program, or None if they're ineligible, and their unmet exams."""
+    """Returns an applicant's weighted sum at a program, or None if they're ineligible, and their unmet exams."""
     results, absent = applicant["results"], set(applicant.get("absent", []))
     minimums = program.get("minimum_results", {})
     weights = {exam: weight for exam, weight in program["weights"].items() if weight > 0}
@@ -96,6 +105,13 @@ def assess(applicant, program):
         if exam in absent or results[exam] < minimums.get(exam, 0)
     ]
     return None if unmet else sum(weight * results[exam] for exam, weight in weights.items()), unmet
+
+
+def add_bonus(applicant, programs, assessed):
+    eligible = [name for name in applicant["choices"] if assessed[applicant["id"], name][0] is not None]
+    for name in eligible[:1]:
+        score, unmet = assessed[applicant["id"], name]
+        assessed[applicant["id"], name] = score + programs[name].get("first_choice_bonus", 0), unmet
 
 
 def check_outcome(given, assessed, ties, outcome):
@@ -171,7 +187,7 @@ def check_explanation(given, assessed, outcome, best_refused, explanation):
         assert entry == {"applicant": applicant["id"], "choices": choices}, applicant["id"]
 
 
-for make_round in [national_round, selective_round, many_exams, one_huge_tie, long_chain]:
+for make_round in [national_round, selective_round, bonus_round, many_exams, one_huge_tie, long_chain]:
     print(make_round.__name__)
     given = make_round()
     with open("round.json", "w") as file:
@@ -184,6 +200,8 @@ for make_round in [national_round, selective_round, many_exams, one_huge_tie, lo
         for applicant in given["applicants"]
         for name in applicant["choices"]
     }
+    for applicant in given["applicants"]:
+        add_bonus(applicant, programs, assessed)
     for ties, outcome in [("reject", rejecting), ("admit", admitting)]:
         best_refused = check_outcome(given, assessed, ties, outcome)
         check_explanation(given, assessed, outcome, best_refused, run("explain", "round.json", "--ties", ties))

@@ -39,6 +39,9 @@ fn main() {
   reasons = admissions.explain_applicant(round, :reject, "bo") else panic("bo applied")
   status: admissions.Status = reasons.choices[0].status
   Console.print("bo: {status}")
+
+  generous = Round([Program { ..law, first_choice_bonus: 5 }], [applicant("ed", "law")])
+  Console.print(json.encode(admissions.place(generous, :reject).placements[0]))
 }
 END
 
@@ -50,4 +53,5 @@ admit: cutoff 0, ann gets law
 ask cy to choose again
 {"applicant":"di","choices":[{"program":"law","choice":1,"score":null,"cutoff":100,"status":"ineligible","unmet":[{"exam":"oral","result":null,"minimum":5}]}]}
 bo: tie_rejected
+{"applicant":"ed","offer":{"program":"law","choice":1,"score":145}}
 END

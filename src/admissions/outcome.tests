@@ -82,6 +82,16 @@ test "an applicant who missed an exam goes on down their list" {
   expect outcome.programs[0].cutoff == 0 and outcome.programs[0].empty_places == 1
 }
 
+test "an ineligible first choice doesn't cost a bonus, and so hand the place to someone else" {
+  law = Program { ..program("law", 1, 0, 1), minimum_results: Map.of_pairs([("math", 50)]) }
+  art = Program { ..program("art", 1, 0, 1), first_choice_bonus: 5 }
+  ann = applicant("ann", 49, 70, each(["law", "art"], ["art"]))
+  outcome = place(Round([law, art], [ann, applicant("bo", 0, 68, ["art"])]), each(Policy.all))
+  expect outcome.placements.map(placed => placed.offer)
+    == [Offer { program: "art", choice: ann.choices.size, score: 75 }, none]
+  expect outcome.programs[1].cutoff == 74
+}
+
 test "an empty round has an empty outcome" {
   ties = each(Policy.all)
   expect place(Round([], []), ties) == Outcome { ties, programs: [], placements: [] }
@@ -104,6 +114,9 @@ test "failing an exam places everyone as if the programs that need it hadn't bee
   var rng = random.new(each(0..20))
   round = crowded_round(edit rng)
   var programs = copy round.programs, applicants = copy round.applicants
+  bonus: Whole = each(0, 2)
+  for edit generous in programs { generous.first_choice_bonus = bonus }
+  lenient = copy programs
   programs[0].minimum_results["math"] = 3
   for edit shortened in applicants {
     if shortened.results["math"] < 3 { shortened.choices.retain(id => id != "a") }
@@ -111,7 +124,7 @@ test "failing an exam places everyone as if the programs that need it hadn't bee
 
   ties = each(Policy.all)
   failing = place(Round(programs, round.applicants), ties)
-  without = place(Round(round.programs, applicants), ties)
+  without = place(Round(lenient, applicants), ties)
   expect failing.programs == without.programs
   expect failing.placements.map(placed => placed.offer?.program)
     == without.placements.map(placed => placed.offer?.program)
