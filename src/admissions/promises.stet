@@ -6,7 +6,7 @@ import ./explanation { explain }
 import ./market { Seat }
 import ./outcome { Placement, is_placed_by, place, scores_offered, turned_away, was_turned_away }
 import ./requirements { Unmet, has_no_unknown_exam, is_eligible, lists_unmet }
-import ./round { Applicant, Program, Round, score_at }
+import ./round { Applicant, Program, Round, is_eligible_for, puts_first, score_at }
 import ./scores { Score, Whole }
 import ./ties {
   Policy, admitted, admitted_above, is_feasible, is_lower_bound, is_within_capacity, seats_under,

@@ -233,8 +233,15 @@ fn scored_choices(
       at < programs.size and applicant.choices[..rank].has(programs[at].id)
     }
 
+    invariant has_eligible_choice
+      == applicant.choices[..rank].any(higher => is_eligible_for(applicant, programs, higher))
+
     program = positions.get(id) else fail :unknown_program(applicant.id, id)
     if not chosen.add(program) { fail :repeated_choice(applicant.id, id) }
+    prove not applicant.choices[..rank].has(id)
+    prove is_eligible_for(applicant, programs, id) == is_eligible(applicant, programs[program])
+    prove puts_first(applicant, programs, id)
+      == (not has_eligible_choice and is_eligible(applicant, programs[program]))
     bonus = if has_eligible_choice { 0 } else { programs[program].first_choice_bonus }
     score = score_if_eligible(applicant, absent, programs[program], bonus) catch problem {
       match problem {

@@ -94,6 +94,29 @@ proof fn same_choices(round: Round, other: Round, at: Int) {
   claim other.market.choices[at] == round.market.choices[at]
 }
 
+// An ineligible choice is never the one with the bonus, so no score changes if it's left off.
+proof fn same_scores_without_choice(
+  given: Applicant,
+  shortened: Applicant,
+  programs: [Program],
+  rank: Size,
+) {
+  require rank < given.choices.size, not is_eligible_for(given, programs, given.choices[rank])
+  require identical(shortened, Applicant { ..given, choices: shortened.choices })
+  require shortened.choices == given.choices.without(rank)
+  claim every program in programs {
+    score_at(shortened, programs, program) == score_at(given, programs, program)
+  }
+
+  prove every id: Text {
+    is_eligible_for(shortened, programs, id) == is_eligible_for(given, programs, id)
+  }
+
+  prove every id: Text {
+    puts_first(shortened, programs, id) == puts_first(given, programs, id)
+  }
+}
+
 // An ineligible choice meets no cutoff, so any cutoffs seat everyone the same way without it.
 proof fn same_seats_without_choice(
   round: Round,
@@ -110,6 +133,7 @@ proof fn same_seats_without_choice(
   claim seats_under(shortened.market, cutoffs) == seats_under(round.market, cutoffs)
 
   spec mine = round.market.choices[me]
+  same_scores_without_choice(round.applicants[me], shortened.applicants[me], round.programs, rank)
   prove shortened.market.choices[me] == mine.without(rank)
   prove every at, choices in round.market.choices {
     at == me or choices == shortened.market.choices[at]
