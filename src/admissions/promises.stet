@@ -7,7 +7,7 @@ import ./market { Seat }
 import ./outcome { Placement, is_placed_by, place, scores_offered, turned_away, was_turned_away }
 import ./requirements { Unmet, has_no_unknown_exam, is_eligible, lists_unmet }
 import ./round { Applicant, Program, Round, is_eligible_for, puts_first, score_at }
-import ./scores { Score, Whole }
+import ./scores { Score, Whole, exact_score }
 import ./ties {
   Policy, admitted, admitted_above, is_feasible, is_lower_bound, is_within_capacity, seats_under,
 }
@@ -36,6 +36,40 @@ pub proof fn offers_meet_requirements(round: Round, ties: Policy, program: Size,
     prove round.market.choices[me][offer.choice - 1].program == program
     prove has_no_unknown_exam(mine, wanted)
   }
+}
+
+// **Exact scores.** The score that I'm shown is my weighted sum, plus the program's bonus just if I
+// have no score at a higher choice. This and the next claim don't use `score_at`.
+pub proof fn bonus_goes_to_first_score(round: Round, ties: Policy, me: Size, rank: Size) {
+  require me < round.applicants.size, rank < round.applicants[me].choices.size
+
+  spec wanted = round.programs[round.market.choices[me][rank].program]
+  spec sum = exact_score(wanted.weights, round.applicants[me].results)
+  claim if explain(round, ties) returns explained {
+    reasons = explained.applicants[me].choices
+    is_first = every higher in 0..rank { reasons[higher].score is none }
+    reasons[rank].program == wanted.id
+      and (reasons[rank].score is none
+        or reasons[rank].score == if is_first { sum + wanted.first_choice_bonus } else { sum })
+  }
+
+  if place(round, ties) returns _ {}
+}
+
+// **One bonus at most.** Of any two scores that I'm shown, one is just my weighted sum.
+pub proof fn one_bonus_at_most(round: Round, ties: Policy, me: Size, one: Size, other: Size) {
+  require me < round.applicants.size, one < other < round.applicants[me].choices.size
+
+  spec results = round.applicants[me].results
+  claim if explain(round, ties) returns explained {
+    any rank in [one, other] {
+      shown = explained.applicants[me].choices[rank].score
+      weights = round.programs[round.market.choices[me][rank].program].weights
+      shown is none or shown == exact_score(weights, results)
+    }
+  }
+
+  bonus_goes_to_first_score(round, ties, me, other)
 }
 
 // **An ineligible choice changes nothing for others.** If I had left it off my list, every cutoff
