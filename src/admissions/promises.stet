@@ -6,7 +6,7 @@ import ./explanation { explain }
 import ./market { Seat }
 import ./outcome { Placement, is_placed_by, place, scores_offered, turned_away, was_turned_away }
 import ./requirements { Unmet, has_no_unknown_exam, is_eligible, lists_unmet }
-import ./round { Applicant, Program, Round, is_eligible_for, puts_first, score_at }
+import ./round { Applicant, Program, Round, is_eligible_for, score_at }
 import ./scores { Score, Whole, exact_score }
 import ./ties {
   Policy, admitted, admitted_above, is_feasible, is_lower_bound, is_within_capacity, seats_under,
@@ -52,8 +52,6 @@ pub proof fn bonus_goes_to_first_score(round: Round, ties: Policy, me: Size, ran
       and (reasons[rank].score is none
         or reasons[rank].score == if is_first { sum + wanted.first_choice_bonus } else { sum })
   }
-
-  if place(round, ties) returns _ {}
 }
 
 // **One bonus at most.** Of any two scores that I'm shown, one is just my weighted sum.
@@ -68,8 +66,6 @@ pub proof fn one_bonus_at_most(round: Round, ties: Policy, me: Size, one: Size, 
       shown is none or shown == exact_score(weights, results)
     }
   }
-
-  bonus_goes_to_first_score(round, ties, me, other)
 }
 
 // **An ineligible choice changes nothing for others.** If I had left it off my list, every cutoff
@@ -99,8 +95,10 @@ pub proof fn ineligible_choice_changes_nothing(
     same_seats_without_choice(round, shortened, program, me, rank, given.cutoffs())
     same_seats_without_choice(round, shortened, program, me, rank, other.cutoffs())
 
-    // Each round's cutoffs fit the other too, and each are the lowest that fit, so they're equal.
+    // This round's cutoffs fit the shortened one too.
     prove is_feasible(shortened.market, ties, given.cutoffs())
+
+    // The reverse holds as well, and each are the lowest that fit, so they're equal.
     prove is_feasible(round.market, ties, other.cutoffs())
     prove every at, choices in round.market.choices {
       at == me or choices == shortened.market.choices[at]

@@ -111,10 +111,6 @@ proof fn same_scores_without_choice(
   prove every id: Text {
     is_eligible_for(shortened, programs, id) == is_eligible_for(given, programs, id)
   }
-
-  prove every id: Text {
-    puts_first(shortened, programs, id) == puts_first(given, programs, id)
-  }
 }
 
 // An ineligible choice meets no cutoff, so any cutoffs seat everyone the same way without it.
