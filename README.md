@@ -37,10 +37,17 @@ A program *needs* the exams that it weights above 0 or names in `minimum_results
 has no score, joins no tie and moves no cutoff, and their other choices keep their numbers. The
 round is refused if a needed exam is in neither `results` nor `absent`, or any exam is in both.
 
+A program can also have a `first_choice_bonus`, such as `5`. It's 0 if it's left out, and can't be
+null. It's added once to the weighted sum of each applicant who puts that program first, and never
+to an exam's result. That total is their score there for every purpose, including `minimum_score`
+and the limit on a score. Someone whose score is too low for their first choice takes no bonus on to
+the next. But an ineligible choice mustn't change anyone else's place, so *first* means their
+highest eligible choice, which may not be choice 1.
+
 **Two warnings.**
 
 - A program without weights scores everyone 0, so it ties everyone. If it's oversubscribed, it takes
-  them all under `admit`, and nobody under `reject`.
+  them all under `admit`, and nobody under `reject`. A bonus only splits them into two tied groups.
 - Scores are printed as exact numbers. Reading scores above 2^53 as floats, as JavaScript does,
   rounds them, and could show a rejected applicant as meeting the cutoff.
 
@@ -98,10 +105,11 @@ These hold for the library's five calls, on every input and under both policies.
 
 - A round is accepted exactly when no id is used twice, every choice names a program, nobody
   repeats a choice, every needed exam is in `results` or `absent`, no exam is in both, and no
-  eligible choice scores above 9,223,372,036,854,775,806.
+  eligible choice scores above 9,223,372,036,854,775,806, counting any bonus.
 - A refusal names a mistake that the round really has, with the right applicant, program and exam.
 - A choice has a score exactly when it's eligible, and that score is exactly the sum of the
-  program's weights times the applicant's results.
+  program's weights times the applicant's results, plus its bonus just if it's their highest
+  eligible choice. So nobody gets a bonus at more than one program.
 
 **The outcome** ([outcome.stet](src/admissions/outcome.stet),
 [promises.stet](src/admissions/promises.stet))
@@ -160,8 +168,9 @@ returns. They rely on the claims of Stet's standard library, and say nothing abo
 - That the order of the programs and applicants changes nobody's place.
 - That large rounds finish. The time and memory above were measured by hand.
 
-That no result, weight, minimum or capacity is negative is checked at run time. The command refuses
-such a file. The library's types can't hold such a number, so a caller that builds one panics.
+That no result, weight, minimum, bonus or capacity is negative is checked at run time. The command
+refuses such a file. The library's types can't hold such a number, so a caller that builds one
+panics.
 
 The tests also compare the cutoffs with two slow models, and test/large.py checks the built
 program's whole output on rounds of 50,000 applicants or exams. [NOTES.md](NOTES.md) has the
