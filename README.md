@@ -42,7 +42,8 @@ null. It's added once to the weighted sum of each applicant who puts that progra
 to an exam's result. That total is their score there for every purpose, including `minimum_score`
 and the limit on a score. Someone whose score is too low for their first choice takes no bonus on to
 the next. But an ineligible choice mustn't change anyone else's place, so *first* means their
-highest eligible choice, which may not be choice 1.
+highest eligible choice, which may not be choice 1. So failing an exam that choice 1 needs can earn
+someone a bonus, and a place, at choice 2.
 
 **Two warnings.**
 
@@ -98,18 +99,21 @@ and [examples/library.stet](examples/library.stet) is a whole program that uses 
 
 ## What's proved
 
-These hold for the library's five calls, on every input and under both policies.
+These hold for the library's five calls, on every input and under both policies. A *score* includes
+any bonus, so two people with the same results may not be tied. A program *turns away* someone who
+chose it and is eligible, but is offered a lower choice or nothing.
 
 **The round** ([round.stet](src/admissions/round.stet),
 [requirements.stet](src/admissions/requirements.stet))
 
 - A round is accepted exactly when no id is used twice, every choice names a program, nobody
   repeats a choice, every needed exam is in `results` or `absent`, no exam is in both, and no
-  eligible choice scores above 9,223,372,036,854,775,806, counting any bonus.
+  eligible choice scores above 9,223,372,036,854,775,806.
 - A refusal names a mistake that the round really has, with the right applicant, program and exam.
-- A choice has a score exactly when it's eligible, and that score is exactly the sum of the
-  program's weights times the applicant's results, plus its bonus just if it's their highest
-  eligible choice. So nobody gets a bonus at more than one program.
+- Every eligible choice has a score, and no other does. It's exactly the sum of the program's
+  weights times the applicant's results, plus any bonus that they're due.
+- A bonus is due only at the applicant's highest eligible choice, even if that isn't choice 1. So
+  nobody gets a bonus at more than one program.
 
 **The outcome** ([outcome.stet](src/admissions/outcome.stet),
 [promises.stet](src/admissions/promises.stet))
@@ -123,10 +127,10 @@ These hold for the library's five calls, on every input and under both policies.
   score there is offered it too, or a choice that they ranked higher. So a tie is never split.
 - Under `reject`, no program makes more offers than it has places. Under `admit`, nobody gets into a
   program that higher scores have already filled, so only its last tied group can overflow.
-- No other cutoffs that keep to that rule and to the minimum scores are lower at any program.
-- A program that turned away an eligible applicant who reached its minimum score has no empty
-  places, unless the policy is `reject` and the best of those people are a tied group that's too
-  large for them.
+- The cutoffs are as low as they can be. Lowering any of them, alone or together, would go below a
+  minimum score or put more people in some program than the policy allows.
+- A program with empty places turns away nobody who reached its minimum score. The one exception is
+  under `reject`, when the best people that it turned away are a tied group too large to fit.
 - Each cutoff is the greater of the program's minimum score and one point above the best score that
   it turned away, or just the minimum if it turned none away.
 - Every program is listed with its own `capacity`. Its `admitted`, `lowest_admitted`,
@@ -146,11 +150,11 @@ These hold for the library's five calls, on every input and under both policies.
   `place` publishes, and the first status that applies, judged by the offers that `place` publishes.
 - `unmet` has exactly the needed exams that were missed or failed, once each, with the right result
   and minimum, and sorted by name. It's empty just when the choice has a score.
-- An `offered` choice is the published offer, and meets its cutoff. A score that's given as the
-  reason is below the cutoff. `tie_rejected` only appears under `reject`, for a tied group that's
-  larger than the empty places.
-- `explain_applicant` answers exactly when the id is in the round, and its entry keeps to the first
-  two of these rules, for that applicant.
+- An `offered` choice is the published offer, and meets its cutoff. A choice that's
+  `below_minimum_score`, `tie_rejected` or `below_cutoff` has a score below its cutoff.
+- `tie_rejected` only appears under `reject`, for a tied group that's larger than the empty places.
+- `explain_applicant` answers exactly when the id is in the round. It gives that applicant the same
+  scores, cutoffs, statuses and unmet exams as `explain` does.
 
 **There's always an answer.** All five calls end, and never crash, unless memory runs out. The other
 four can't refuse a round that `Round` accepted.
