@@ -1,5 +1,59 @@
 # Reviews
 
+## 2027-01-09, at a89ee7e: one bug
+
+### Bug: a project that uses the library can't be released
+**Input.** Follow README.md's steps, with the library's own example. LIB is this folder.
+
+    stet new site tool empty
+    cd site
+    stet add "$LIB" uni/admissions
+    sed 's|^import admissions|import uni/admissions|' "$LIB/examples/library.stet" > src/main.stet
+    stet release
+
+**The right answer** is a release in out/. SPEC.md asks for a library for the admissions site,
+README.md says that these steps let another project use it, and a release is how a Stet program
+ships. The caller has no claims of its own, and released before the library was added.
+
+**What happened.** It exits with 1, builds nothing, and ends with:
+
+    release: FAILED: the claim at deps/uni.admissions/src/admissions/proofs/search.stet:129 isn't proved.
+
+- It fails if the caller uses any one of `place`, `compare`, `explain` and `explain_applicant`, and
+  in a server as well as in a command. A caller that only uses `Round` is released.
+- The caller's `stet prove` fails on the same line. It didn't help to try again, to add
+  `--thorough`, to run `stet prove deps` first, or to copy in this project's proofs/found/.
+- The caller's `stet run`, `stet build` and `stet prove deps` pass. So do this project's own
+  `stet prove --thorough` and `stet release`. test/library.sh only uses `stet run`.
+- It isn't new. It also fails at 28556e5, which first let other projects add the library.
+
+I saw no wrong cutoff, offer or reason.
+
+### For the owner to decide
+- **A site that reads its own JSON can lose a requirement without a warning.** The proofs start at
+  the lists that `Round` is given, and only the command is sure to read strictly. Say that law has
+  1 place and weights essay 1, and ann (essay 10) chooses it. If its `minimum_results` of 50 in essay
+  is misspelled `minimum_result`, or is null, the command refuses the file. A site that reads the
+  library's `Program` with `json.decode` accepts it, and ann is offered law. Should README.md tell
+  sites to use `json.decode_strict`?
+- Of the earlier review's three points, only the first is still open. The ticket for entry
+  requirements (67cd0ca) settled the other two, and README.md has the warnings that it asked for.
+
+### What else was tried
+- Older versions, at 28556e5 and c60cd93. On 600 random rounds without the newer fields, and two of
+  300,000 applicants, today's command printed the same bytes, about as fast. The callers in their
+  test/library.sh still work.
+- In another project, an `Outcome`, a `Comparison` and an `Explanation` read back from JSON unchanged.
+- About 50 more odd files: names that are only repeated once their escapes are read, fields that are
+  nearly spelled right, numbers as text, lists in place of objects, and terminal codes in an id.
+  Also 19 ids for `--applicant`, such as `null`, `none`, `help` and one with a space at its end.
+- An input of over 4 GiB, from a file and from a pipe. A named pipe, a folder, a file named `-`, and
+  one whose name isn't UTF-8.
+- 20 large rounds that were meant to be slow, of up to 400,000 applicants: scores that are multiples
+  of 2^32, long ids that are nearly equal, 300 choices each, a tie of 50,000 that 100 programs reject
+  in turn, a ring of applicants who displace each other, 500 weights, and 200 absences each. None
+  took over 6 s.
+
 ## 2027-01-09, at 84bd9b8: no bug found
 
 ### For the owner to decide
