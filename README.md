@@ -84,7 +84,8 @@ and printed up to 2.7 GB.
 ## The library
 
 To use it in another Stet project, run `stet add DIR uni/admissions` there, where DIR is this
-folder, and write `import uni/admissions`. Any scope will do in place of `uni`.
+folder, and write `import uni/admissions`. Any scope will do in place of `uni`. That project
+can then be proved and released as usual.
 
 The library does no input or output. [admissions.stet](admissions.stet) lists its types and calls,
 and [examples/library.stet](examples/library.stet) is a whole program that uses it.
@@ -166,7 +167,7 @@ returns. They rely on the claims of Stet's standard library, and say nothing abo
 
 - All of the command: its options and exit codes, reading and writing JSON, and that it prints what
   the library returned and doesn't crash.
-- That another project can add the library and call it.
+- That another project can add the library, call it and be released, with any one call or all.
 - The wording of a refusal, and that it's about the first of several mistakes.
 - That sorting exams by name puts them in the order of their code points.
 - That the order of the programs and applicants changes nobody's place.

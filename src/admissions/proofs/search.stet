@@ -131,8 +131,9 @@ proof fn last_tie_is_lowest(pool: Pool, seats: [Seat?], program: Int) {
       and pool.size - tie.size == admitted_above(seats, program, tie.score)
       and (any held in seats { is_held(held, program, tie.score) })
       and (every applicant in pool.group(tie.score) { applicant < seats.size })
-      and every at, held in seats {
-        pool.group(tie.score).count_of(at) == Int(is_held(held, program, tie.score))
+      and every applicant: Size {
+        pool.group(tie.score).count_of(applicant)
+          == Int(applicant < seats.size and is_held(seats[applicant], program, tie.score))
       }
   }
 
