@@ -1,6 +1,7 @@
 #!/usr/bin/env python3
 """Builds README.md's way of reading a round in a new project, and checks what that refuses."""
 import json
+import os
 import pathlib
 import re
 import subprocess
@@ -37,6 +38,10 @@ def site(source):
     return outcome(["site/tmp/main"], source)
 
 
+def command(source):
+    return outcome([os.environ["PROGRAM"], "place", "-", "--ties", "reject"], source)
+
+
 def law_with(requirement):
     return b"""
       {"programs": [{"id": "law", "capacity": 1, "weights": {"essay": 1}, %s}],
@@ -51,5 +56,42 @@ def check_a_requirement_is_never_dropped():
     assert site(law_with(b'"minimum_results": null')) is None
 
 
+EVERY_FIELD = {
+    "programs": [
+        {"id": "law", "capacity": 1, "weights": {"essay": 1}, "minimum_score": 5,
+         "minimum_results": {"essay": 50}, "first_choice_bonus": 2},
+    ],
+    "applicants": [
+        {"id": "ann", "results": {"essay": 10}, "choices": ["law"], "absent": ["oral"]},
+    ],
+}
+
+
+def slips(value):
+    """Yields the JSON of a value with one slip in it, for each slip at each place."""
+    yield from ["null", "-1", "1.0", '"1"', "[]", "{}"]
+    if isinstance(value, list):
+        [item] = value
+        yield from (f"[{slip}]" for slip in slips(item))
+    if isinstance(value, dict):
+        for name, member in value.items():
+            others = [f'"{other}": {json.dumps(value[other])}' for other in value if other != name]
+            right = json.dumps(member)
+            changes = [[], [f'"{name[:-1]}": {right}'], [f'"{name}": {right}'] * 2]
+            changes += [[f'"{name}": {slip}'] for slip in slips(member)]
+            yield from ("{" + ", ".join(others + change) + "}" for change in changes)
+
+
+def check_the_site_agrees_with_the_command():
+    whole = json.dumps(EVERY_FIELD).encode()
+    assert command(whole) is not None
+    sources = [whole, b"\xef\xbb\xbf" + whole, whole + whole, whole[:-1], b""]
+    sources += [whole.replace(b"ann", odd) for odd in [b"zo\xeb", b"zo\\ud800", "zoë".encode()]]
+    sources += [slip.encode() for slip in slips(EVERY_FIELD)]
+    for source in sources:
+        assert site(source) == command(source), source
+
+
 build_site()
 check_a_requirement_is_never_dropped()
+check_the_site_agrees_with_the_command()
