@@ -98,6 +98,28 @@ and [examples/library.stet](examples/library.stet) is a whole program that uses 
 | `explain(round, ties)` | Places the round once, and returns everyone's reasons |
 | `explain_applicant(round, ties, id)` | Places the round, and returns one person's reasons, or none for an unknown id |
 
+### Reading a round from JSON
+
+**Don't read a round, a `Program` or an `Applicant` with `json.decode` or `json.try_decode`.** They
+skip a field that they don't know, and take a null `minimum_results` as empty. So a misspelled or
+null requirement is lost without a warning, and someone who failed the exam can be offered a place.
+`Round` can't tell, since it only sees what was read.
+
+Give the whole file's bytes to `json.decode_strict`, as below. This refuses just the rounds that the
+command refuses, with a `json.Error` or a `Problem`.
+
+```stet
+import json { Json }
+import uni/admissions { Applicant, Program, Round }
+
+data RoundFile is Json { programs: List<Program>, applicants: List<Applicant> }
+
+fn read_round(source: [u8]) -> Round {
+  given = json.decode_strict<RoundFile>(source)
+  Round(given.programs, given.applicants)
+}
+```
+
 ## What's proved
 
 These hold for the library's five calls, on every input and under both policies. A *score* includes
@@ -168,6 +190,7 @@ returns. They rely on the claims of Stet's standard library, and say nothing abo
 - All of the command: its options and exit codes, reading and writing JSON, and that it prints what
   the library returned and doesn't crash.
 - That another project can add the library, call it and be released, with any one call or all.
+- That a site that reads a round as shown above accepts and refuses the same ones as the command.
 - The wording of a refusal, and that it's about the first of several mistakes.
 - That sorting exams by name puts them in the order of their code points.
 - That the order of the programs and applicants changes nobody's place.
