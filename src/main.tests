@@ -205,6 +205,44 @@ test "a round with a mistake is refused, and nothing is published" with scenario
   })
 }
 
+test "a refusal for a bad or repeated result names that exam, and no other" with scenarios {
+  essay = each("70.5", "-1", "null", `"70"`, "99999999999999999999", `80, "essay": 70`)
+  input = `
+    {"programs": [],
+      "applicants": [{"id": "ann", "results": {"math": 80, "essay": ESSAY}, "choices": []}]}
+    `.replace("ESSAY", essay)
+  arguments = each(every_command)
+  with_tool(() => {
+    run = run_command(arguments, input)
+    expect run.exit_code == 1 and run.stdout == ""
+    expect run.stderr.contains("applicants[0].results.essay") and not run.stderr.contains("math")
+  })
+}
+
+test "a refusal for a bad weight or minimum names the exam, on one line" with scenarios {
+  (fields, message) = each(
+    (`{"math": 1, "essay": 0.5}`, `"programs[1].weights.essay": must be a whole number`),
+    (
+      `{}, "minimum_results": {"oral": -1}`,
+      `"programs[1].minimum_results.oral": must be at least 0`,
+    ),
+    (
+      `{}, "minimum_results": {"or\nal\u001b": -1}`,
+      `"programs[1].minimum_results.or\x0aal\x1b": must be at least 0`,
+    ),
+  )
+  input = `{"programs": [{"id": "art", "capacity": 1, "weights": {}}, `
+    + `{"id": "law", "capacity": 1, "weights": FIELDS}], "applicants": []}`.replace(
+      "FIELDS",
+      fields,
+    )
+  arguments = each(every_command)
+  with_tool(() => {
+    expect run_command(arguments, input)
+      == CommandResult { exit_code: 1, stderr: "cutoffs: {message}\n" }
+  })
+}
+
 test "a needed exam that's neither sat nor missed is refused, with the names" with scenarios {
   input = `
     {"programs": [
