@@ -243,6 +243,70 @@ test "a refusal for a bad weight or minimum names the exam, on one line" with sc
   })
 }
 
+const round_with_gaps = `
+  {"programs": [{"id": "art", "capacity": 1, "weights": {}},
+    {"id": "law", "capacity": 1, "weights": {WEIGHTS}, "minimum_results": {MINIMUMS}}],
+  "applicants": [{"id": "ann", "results": {RESULTS}, "choices": []}]}
+  `
+
+table ExamField | gap: Str   | path: Str                     | line: Int {
+  weights       | "WEIGHTS"  | "programs[1].weights"         | 2
+  minimums      | "MINIMUMS" | "programs[1].minimum_results" | 2
+  results       | "RESULTS"  | "applicants[0].results"       | 3
+}
+
+// A round that has these members in one field, and none in the other two.
+fn round_with_exams(field: ExamField, members: Str) -> Text {
+  var round: Text = round_with_gaps
+  for other in ExamField.all {
+    if other != field { round = round.replace(other.gap, "") }
+  }
+
+  round.replace(field.gap, members)
+}
+
+// Writes a name as some exports do, with every character as an escape.
+fn escaped(name: Str) -> Text {
+  units = name.char_list().flat_map(char => {
+    above = Int(char) - 0x10000
+    pair: List<Int> = [0xd800 + above / 0x400, 0xdc00 + above % 0x400]
+    if above < 0 { [Int(char)] } else { pair }
+  })
+
+  "\"" + units.map(unit => "\\u{unit.hex(4)}").join("") + "\""
+}
+
+// What follows an exam's name, where NAME is that name again.
+table BadValue | written: Str            | message: Str {
+  fraction     | ":70.5"                 | "must be a whole number"
+  negative     | " \t: \r-1"             | "must be at least 0"
+  null         | ": null"                | "is null"
+  text         | `: "a\": \"b"`          | "must be a whole number"
+  object       | `: {"inner": 1}`        | "must be a whole number"
+  huge         | ": 9223372036854775808" | "is out of range"
+  repeated     | ": 1, NAME: 2"          | "appears twice"
+}
+
+test "a refused exam is named in full and on one line, whatever it's called" (
+  pieces: List<Text>,
+  is_long: Bool,
+  is_escaped: Bool,
+  field: ExamField,
+  bad: BadValue,
+) with scenarios {
+  start = if is_long { "é".repeat(200) } else { "" }
+  name = start + pieces.join(each("\\", "\"", "\n\u{1b}\u{9b}\u{2028}", ".*"))
+  spelled = if is_escaped { escaped(name) } else { json.quote(name) }
+  exams = "{json.quote(name + "2")}: 80, {spelled}{bad.written.replace("NAME", spelled)}"
+  with_tool(() => {
+    run = run_command("compare -", input: round_with_exams(field, exams))
+    message = "\"{field.path}.{name}, line {field.line}\": {bad.message}"
+    stderr = "cutoffs: {system.unquoted_line(message)}\n"
+    expect run == CommandResult { exit_code: 1, stderr }
+    expect run.stderr.char_list().count(char => char.is_unsafe_to_print()) == 1
+  })
+}
+
 test "a needed exam that's neither sat nor missed is refused, with the names" with scenarios {
   input = `
     {"programs": [
