@@ -40,6 +40,10 @@
 - A round is also refused if an id is used twice, a choice is repeated or names no program, or the
   JSON has a field that we don't know. Ids and exam names are compared exactly, including case.
 - A number in the JSON can't have a point or an exponent, so `90.0` is refused.
+- A refusal is one line. It gives an exam's whole name, with the JSON's escapes read, and writes a
+  control character as in `\x0a`.
+- A value that isn't JSON at all, such as `NaN` or `070`, is a syntax error. Its refusal gives a
+  position in the file, and not the exam.
 - A result or an absence that no chosen program needs is ignored.
 - An applicant may have no choices, and is then unplaced, with no choices to explain.
 - Only `minimum_score`, `minimum_results`, `first_choice_bonus` and `absent` may be left out of the

@@ -74,6 +74,9 @@ All three commands print JSON, with programs and applicants in the input's order
     (null if absent) and its `minimum` (0 if none is set), ordered by the code points of its name.
 
 It exits with 1 if the round has a mistake, and then prints only the first one, on standard error.
+For a bad value in `results`, `weights` or `minimum_results`, or an exam that's named twice there,
+it names the exam, as in `"applicants[0].results.essay, line 7": must be a whole number`.
+
 It exits with 2 for a wrong option, an unreadable file or an unknown `--applicant`, and with 3 if
 its answer was lost.
 

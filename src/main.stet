@@ -10,6 +10,7 @@ import cli
 import io
 import json { Json }
 import system
+import ./refusal { Refusal }
 
 // Finds admission cutoffs that never separate applicants with equal scores.
 type Command =
@@ -38,9 +39,13 @@ UnknownApplicant is Shown {
 
 data RoundFile is Json { programs: List<Program>, applicants: List<Applicant> }
 
-fn read_round(file: cli.FileOrDash) -> Round {
+fn decode_round(source: [u8]) -> RoundFile {
   // A field that we don't know may be a rule that the file's author expects us to apply.
-  given = json.decode_strict<RoundFile>(io.reader_or_stdin(file.path()).read_all())
+  json.decode_strict<RoundFile>(source) catch e { fail Refusal(source, e) }
+}
+
+fn read_round(file: cli.FileOrDash) -> Round {
+  given = decode_round(io.reader_or_stdin(file.path()).read_all())
   Round(given.programs, given.applicants)
 }
 
@@ -59,7 +64,8 @@ fn answer(command: Command) -> Text {
 }
 
 fn report(exit_code: u8, message: Str) -> u8 {
-  io.report(exit_code, "cutoffs: {system.unquoted_line(message)}")
+  // `unquoted_line` escapes every control character but a tab.
+  io.report(exit_code, "cutoffs: {system.unquoted_line(message.replace("\t", `\x09`))}")
 }
 
 fn main() -> u8 {

@@ -300,10 +300,21 @@ test "a refused exam is named in full and on one line, whatever it's called" (
   exams = "{json.quote(name + "2")}: 80, {spelled}{bad.written.replace("NAME", spelled)}"
   with_tool(() => {
     run = run_command("compare -", input: round_with_exams(field, exams))
-    message = "\"{field.path}.{name}, line {field.line}\": {bad.message}"
+    shown = name.replace("\t", `\x09`)
+    message = "\"{field.path}.{shown}, line {field.line}\": {bad.message}"
     stderr = "cutoffs: {system.unquoted_line(message)}\n"
     expect run == CommandResult { exit_code: 1, stderr }
     expect run.stderr.char_list().count(char => char.is_unsafe_to_print()) == 1
+  })
+}
+
+test "no control character in an exam's name reaches a refusal, even a tab" with scenarios {
+  code = each(0..0xa0)
+  input = round_with_exams(:results, "\"a\\u{code.hex(4)}\": -1")
+  with_tool(() => {
+    line = run_command("compare -", input).stderr.trim_suffix("\n")
+    expect line.contains("results.a")
+      and not line.char_list().any(char => char.is_unsafe_to_print())
   })
 }
 
