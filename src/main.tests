@@ -516,6 +516,23 @@ test "a file that's cut short is refused" with scenarios {
   })
 }
 
+test "a file that isn't UTF-8 is refused with a line and a column" with scenarios {
+  before = "\{\"programs\":[],\n\"applicants\":[\n\{\"id\":\"zo"
+  after = `","results":{},"choices":[]}]}`
+  latin_1 = concat([before, [0xeb], after])
+  stderr = "cutoffs: must be JSON in UTF-8, but has a bad byte at line 3, column 10\n"
+  arguments = each(every_command)
+  with_tool(() => {
+    scenarios.write_file("old.json", latin_1)
+    expect run_command(arguments, input: latin_1) == CommandResult { exit_code: 1, stderr }
+    expect run_command(arguments.replace_first(" -", " old.json"))
+      == CommandResult { exit_code: 1, stderr }
+
+    (outcome, _, _) = answers("{before}ë{after}", :reject)
+    expect outcome.placements[0].applicant == "zoë" and offers(outcome) == [none]
+  })
+}
+
 test "a missing file or policy exits with 2" with scenarios {
   command = each("place", "explain")
   with_tool(() => {
