@@ -44,6 +44,8 @@
   control character as in `\x0a`.
 - A value that isn't JSON at all, such as `NaN` or `070`, is a syntax error. Its refusal gives a
   position in the file, and not the exam.
+- A bad byte is reported before any other mistake. Its column counts characters, and a byte-order
+  mark isn't one. Half of a surrogate pair, such as `\ud800`, gets a line and a column too.
 - A result or an absence that no chosen program needs is ignored.
 - An applicant may have no choices, and is then unplaced, with no choices to explain.
 - Only `minimum_score`, `minimum_results`, `first_choice_bonus` and `absent` may be left out of the

@@ -75,7 +75,8 @@ All three commands print JSON, with programs and applicants in the input's order
 
 It exits with 1 if the round has a mistake, and then prints only the first one, on standard error.
 For a bad value in `results`, `weights` or `minimum_results`, or an exam that's named twice there,
-it names the exam, as in `"applicants[0].results.essay, line 7": must be a whole number`.
+it names the exam, as in `"applicants[0].results.essay, line 7": must be a whole number`. For a
+file that isn't UTF-8, it gives the line and column of the first bad byte, both counted from 1.
 
 It exits with 2 for a wrong option, an unreadable file or an unknown `--applicant`, and with 3 if
 its answer was lost.

@@ -1,5 +1,6 @@
 // Words the refusal of a file that isn't a round's JSON, so that staff can find the mistake.
 import json
+import scan
 
 pub data Refusal { message: Text }
 
@@ -9,13 +10,34 @@ pub Refusal is Shown {
 
 // `error` is what decoding `source` failed with.
 pub fn Refusal.new(source: [u8], error: json.Error) -> Refusal {
-  // The error's text has * for a Map's key, which here is an exam. Its `path` won't do either,
-  // since that cuts a long name short and leaves escapes as they were written.
-  if error.logged_path().contains(".*") and error.offset is some(value_at) {
-    return Refusal { message: "{error}".replace(".*", ".{name_before(source, value_at)}") }
+  Refusal { message: message_for(source, error) }
+}
+
+fn message_for(source: [u8], error: json.Error) -> Text {
+  if source.find_invalid_utf8() is some(bad_at) {
+    return "must be JSON in UTF-8, but has a bad byte at {position_after(source[..bad_at])}"
   }
 
-  Refusal { message: "{error}" }
+  at = error.offset else return "{error}"
+
+  // The error's text has * for a Map's key, which here is an exam. Its `path` won't do either,
+  // since that cuts a long name short and leaves escapes as they were written.
+  if error.logged_path().contains(".*") {
+    return "{error}".replace(".*", ".{name_before(source, at)}")
+  }
+
+  if "{error.reason}" == "has half of a surrogate pair" {
+    return "{error.reason} at {position_after(source[..at])}"
+  }
+
+  "{error}"
+}
+
+// Returns the line and column that follow the start of a file, as an editor counts them.
+fn position_after(start: [u8]) -> Text {
+  text = (start.utf8() else panic("no bad byte comes earlier")).trim_prefix("\u{feff}")
+  position = scan.position(text, text.size)
+  "line {position.line}, column {position.column}"
 }
 
 // Returns the name of the member whose value starts at this offset.
