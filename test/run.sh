@@ -47,3 +47,30 @@ if [ -w /dev/full ]; then
   expect_exit 3 "$PROGRAM" place round.json --ties reject > /dev/full
   expect_text err 'the output is incomplete'
 fi
+
+expect_exit 0 "$PROGRAM" --help > out
+diff /dev/null err
+diff - out <<'END'
+usage: cutoffs COMMAND
+Finds admission cutoffs that never separate applicants with equal scores.
+  place FILE    print the cutoffs and placements
+  compare FILE  print who gains if ties are admitted
+  explain FILE  print why each choice was or wasn't offered
+  -h, --help
+END
+
+expect_exit 0 "$PROGRAM" place --help > out
+diff /dev/null err
+diff - out <<'END'
+usage: cutoffs place [options] FILE
+print the cutoffs and placements
+  --ties NAME  what to do with a tied group that only partly fits (one of reject, admit) (required)
+  -h, --help
+END
+
+if [ -w /dev/full ]; then
+  expect_exit 3 "$PROGRAM" --help > /dev/full
+  expect_text err 'the output is incomplete'
+  expect_exit 3 "$PROGRAM" place --help > /dev/full
+  expect_text err 'the output is incomplete'
+fi
