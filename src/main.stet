@@ -69,6 +69,9 @@ fn report(exit_code: u8, message: Str) -> u8 {
 }
 
 fn main() -> u8 {
+  // The Console can't report a lost write, so the program would exit with 101 in place of 3.
+  claim Console.print never called and Console.line never called
+
   // The policy decides who gets in, so a second one mustn't quietly replace the first.
   command = cli.read<Command>("cutoffs", reject_repeats: true) catch e { return cli.report(e) }
   output = answer(command) catch e {

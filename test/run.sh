@@ -68,9 +68,14 @@ print the cutoffs and placements
   -h, --help
 END
 
+# Any way of asking for any command's help exits with 3 if the help is lost.
 if [ -w /dev/full ]; then
-  expect_exit 3 "$PROGRAM" --help > /dev/full
-  expect_text err 'the output is incomplete'
-  expect_exit 3 "$PROGRAM" place --help > /dev/full
-  expect_text err 'the output is incomplete'
+  for command in '' $("$PROGRAM" --help | sed -n 's/^  \([a-z][a-z]*\) .*/\1/p'); do
+    for arguments in "$command --help" "$command -h" "help $command"; do
+      expect_exit 0 "$PROGRAM" $arguments > out
+      expect_text out "usage: cutoffs $command"
+      expect_exit 3 "$PROGRAM" $arguments > /dev/full
+      expect_text err 'the output is incomplete'
+    done
+  done
 fi
