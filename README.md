@@ -79,7 +79,7 @@ it names the exam, as in `"applicants[0].results.essay, line 7": must be a whole
 file that isn't UTF-8, it gives the line and column of the first bad byte, both counted from 1.
 
 It exits with 2 for a wrong option, an unreadable file or an unknown `--applicant`, and with 3 if
-its answer was lost.
+its answer or its help was lost.
 
 A million applicants with ten choices each, among 10,000 programs, took under 10 s and 1.5 GB
 to place or compare, or to explain one person. Explaining everyone took 10 to 20 s and up to 6.5 GB,
@@ -192,7 +192,8 @@ returns. They rely on the claims of Stet's standard library, and say nothing abo
 ## What's only tested
 
 - All of the command: its options and exit codes, reading and writing JSON, and that it prints what
-  the library returned and doesn't crash.
+  the library returned and doesn't crash. It's only proved never to print through the Console, which
+  couldn't report a lost write.
 - That another project can add the library, call it and be released, with any one call or all.
 - That a site that reads a round as shown above accepts and refuses the same ones as the command.
 - The wording of a refusal, and that it's about the first of several mistakes.

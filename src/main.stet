@@ -68,19 +68,25 @@ fn report(exit_code: u8, message: Str) -> u8 {
   io.report(exit_code, "cutoffs: {system.unquoted_line(message.replace("\t", `\x09`))}")
 }
 
+// Prints all that a run has for standard output, and returns the exit code.
+fn print(output: Str) -> u8 {
+  io.write_stdout(output) catch e { return report(3, "the output is incomplete: {e}") }
+  0
+}
+
 fn main() -> u8 {
   // The Console can't report a lost write, so the program would exit with 101 in place of 3.
   claim Console.print never called and Console.line never called
 
   // The policy decides who gets in, so a second one mustn't quietly replace the first.
-  command = cli.read<Command>("cutoffs", reject_repeats: true) catch e { return cli.report(e) }
+  command = cli.read<Command>("cutoffs", reject_repeats: true, prints_help: false) catch e {
+    if e.reason is :help { return print(e.help.map(line => "{line}\n").join("")) }
+    return cli.report(e)
+  }
+
   output = answer(command) catch e {
     return report(if e is io.Error(_) or e is UnknownApplicant(_) { 2 } else { 1 }, "{e}")
   }
 
-  io.write_stdout(json.pretty(output) + "\n") catch e {
-    return report(3, "the output is incomplete: {e}")
-  }
-
-  0
+  print(json.pretty(output) + "\n")
 }
