@@ -1,12 +1,7 @@
 # Notes
 
 ## Open questions about the spec
-- **Where does the bonus go if someone's first choice is ineligible?** To their highest eligible
-  choice, if that program has one. Read strictly, the ticket for `first_choice_bonus` gives them
-  none, but that breaks rule 2. Say that art has 1 place and a bonus of 5, ann (70) chooses law and
-  then art, and bo (68) chooses art. If ann is ineligible for law, listing it would cost her the
-  bonus, and so hand her place to bo. So she scores 75 at art, though it's her choice 2. The
-  alternative is to give a bonus only at choice 1, and to make that an exception to rule 2.
+None.
 
 ## Rules that must always hold
 1. I'm never offered a program whose requirements I miss: an exam that it needs, a minimum result
@@ -27,6 +22,10 @@
 11. My explanation is true, and agrees with the published offers and cutoffs.
 12. I get a bonus at one program at most, which is my highest eligible choice. If my score is too
     low there, even for its minimum score, I don't take a bonus on to the next.
+13. A project that adds the library as README.md says can be released, whichever calls it uses.
+14. If I read a round as README.md says, a misspelled or null requirement is refused, and never
+    dropped.
+15. When a round is refused for a bad exam value or a bad byte, the message says where to find it.
 
 ## Other rules
 - A place that's left empty by a rejected tie isn't offered to anyone with a lower score.
