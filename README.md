@@ -89,7 +89,8 @@ and printed up to 2.7 GB.
 
 To use it in another Stet project, run `stet add DIR uni/admissions` there, where DIR is this
 folder, and write `import uni/admissions`. Any scope will do in place of `uni`. That project
-can then be proved and released as usual.
+can then be proved and released as usual. If it wants a rule against panics, write `must only panic
+explicitly`, since `must not panic` there doesn't use the library's proof that its calls never do.
 
 The library does no input or output. [admissions.stet](admissions.stet) lists its types and calls,
 and [examples/library.stet](examples/library.stet) is a whole program that uses it.
