@@ -35,7 +35,10 @@ Three more fields set entry requirements. Each may be left out, but can't be nul
 A program *needs* the exams that it weights above 0 or names in `minimum_results`. A choice is
 *ineligible* if the applicant was absent from a needed exam, or is below its minimum result. It then
 has no score, joins no tie and moves no cutoff, and their other choices keep their numbers. The
-round is refused if a needed exam is in neither `results` nor `absent`, or any exam is in both.
+round is refused if a needed exam is in neither `results` nor `absent`, even if that choice is
+ineligible anyway, since a lost result or a misspelled exam could cost someone a place unnoticed.
+It's also refused if any exam is in both, even one that no program needs, or if the JSON has a field
+that isn't described here.
 
 A program can also have a `first_choice_bonus`, such as `5`. It's 0 if it's left out, and can't be
 null. It's added once to the weighted sum of each applicant who puts that program first, and never
