@@ -2,61 +2,9 @@
 import admissions { Comparison, Offer, Outcome, Status, Whole }
 import server/scenarios { CommandResult, run_command }
 
-const example: Str = embed "../examples/round.json"
+pub const example: Str = embed "../examples/round.json"
 
-fn with_tool(scene: fn()) {
-  scenarios.run(main, autostart: false, files: [("round.json", example)], scene)
-}
-
-fn printed(expected_json: Str) -> CommandResult {
-  CommandResult { stdout: json.pretty(json.parse(expected_json).root().json()) + "\n" }
-}
-
-test "place prints the cutoffs and placements" with scenarios {
-  expected = printed(`
-    {"ties": "reject",
-      "programs": [
-        {"program": "physics", "capacity": 2, "cutoff": 261, "lowest_admitted": 330,
-         "admitted": 1, "empty_places": 1, "over_capacity": 0},
-        {"program": "law", "capacity": 1, "cutoff": 191, "lowest_admitted": 220,
-         "admitted": 1, "empty_places": 0, "over_capacity": 0}],
-      "placements": [
-        {"applicant": "ann", "offer": {"program": "physics", "choice": 1, "score": 330}},
-        {"applicant": "bo", "offer": null},
-        {"applicant": "cy", "offer": {"program": "law", "choice": 2, "score": 220}},
-        {"applicant": "di", "offer": null}]}
-    `)
-  with_tool(() => {
-    expect run_command("place round.json --ties reject") == expected
-    expect run_command("place - --ties reject", input: example) == expected
-    expect run_command("place round.json --ties admit").stdout.contains(`"over_capacity": 1`)
-  })
-}
-
-test "compare prints who gains, and the programs under both policies" with scenarios {
-  expected = printed(`
-    {"gains": [
-        {"applicant": "bo", "if_rejected": null,
-         "if_admitted": {"program": "physics", "choice": 1, "score": 260}},
-        {"applicant": "cy", "if_rejected": {"program": "law", "choice": 2, "score": 220},
-         "if_admitted": {"program": "physics", "choice": 1, "score": 260}},
-        {"applicant": "di", "if_rejected": null,
-         "if_admitted": {"program": "law", "choice": 1, "score": 190}}],
-      "programs_if_rejected": [
-        {"program": "physics", "capacity": 2, "cutoff": 261, "lowest_admitted": 330,
-         "admitted": 1, "empty_places": 1, "over_capacity": 0},
-        {"program": "law", "capacity": 1, "cutoff": 191, "lowest_admitted": 220,
-         "admitted": 1, "empty_places": 0, "over_capacity": 0}],
-      "programs_if_admitted": [
-        {"program": "physics", "capacity": 2, "cutoff": 0, "lowest_admitted": 260,
-         "admitted": 3, "empty_places": 0, "over_capacity": 1},
-        {"program": "law", "capacity": 1, "cutoff": 0, "lowest_admitted": 190,
-         "admitted": 1, "empty_places": 0, "over_capacity": 0}]}
-    `)
-  with_tool(() => { expect run_command("compare round.json") == expected })
-}
-
-const law_and_art = `
+pub const law_and_art = `
   {"programs": [
       {"id": "law", "capacity": 2, "weights": {"essay": 1}, "minimum_score": 50},
       {"id": "art", "capacity": 1, "weights": {"essay": 1}}],
@@ -68,100 +16,27 @@ const law_and_art = `
       {"id": "ed", "results": {"essay": 40}, "choices": ["law"]}]}
   `
 
-test "explain prints every choice's reason, with null for no score or no result" with scenarios {
-  input = `
-    {"programs": [
-        {"id": "art", "capacity": 1, "weights": {"math": 1, "essay": 0}},
-        {"id": "law", "capacity": 1, "weights": {"math": 1},
-         "minimum_results": {"math": 40, "interview": 0}}],
-      "applicants": [
-        {"id": "ann", "results": {"math": 30}, "absent": ["essay", "interview", "essay"],
-         "choices": ["art", "law"]}]}
-    `
-  expected = printed(`
-    {"ties": "admit", "applicants": [{"applicant": "ann", "choices": [
-      {"program": "art", "choice": 1, "score": 30, "cutoff": 0, "status": "offered", "unmet": []},
-      {"program": "law", "choice": 2, "score": null, "cutoff": 0, "status": "not_needed",
-       "unmet": [
-         {"exam": "interview", "result": null, "minimum": 0},
-         {"exam": "math", "result": 30, "minimum": 40}]}]}]}
-    `)
-  with_tool(() => {
-    expect run_command("explain - --ties admit", input) == expected
+// Runs the real main on a simulated machine, whose only file is round.json.
+pub fn run_cutoffs(arguments: Str, input: [u8] = [], round_file: [u8] = example) -> CommandResult {
+  var run = CommandResult {}
+  scenarios.run(main, autostart: false, files: [("round.json", round_file)], scene: () => {
+    run = run_command(arguments, input)
   })
+
+  run
 }
 
-test "explain prints just one applicant's entry, if it's asked to" with scenarios {
-  expected = printed(`
-    {"ties": "reject", "applicants": [{"applicant": "cy", "choices": [
-      {"program": "law", "choice": 1, "score": 80, "cutoff": 81, "status": "tie_rejected",
-       "unmet": []}]}]}
-    `)
-  with_tool(() => {
-    expect run_command("explain - --ties reject --applicant cy", input: law_and_art) == expected
-  })
+// Expects a run to have failed with this code, and to have printed only one line, on standard
+// error. Returns that line, without the command's name.
+pub fn failure_message(run: CommandResult, exit_code: Int) -> Text {
+  message = run.stderr.trim_prefix("cutoffs: ").trim_suffix("\n")
+  expect run == CommandResult { exit_code, stderr: "cutoffs: {message}\n" }
+  expect not message.char_list().any(char => char.is_unsafe_to_print())
+  message
 }
 
-test "an unknown or a second applicant exits with 2" with scenarios {
-  with_tool(() => {
-    expect run_command("explain - --ties reject --applicant zed", input: law_and_art)
-      == CommandResult {
-        exit_code: 2,
-        stderr: "cutoffs: there's no applicant \"zed\" in this round\n",
-      }
-
-    expect run_command("explain round.json --ties reject --applicant ann --applicant bo")
-      == CommandResult {
-        exit_code: 2,
-        stderr: "cutoffs: --applicant was given twice (see --help)\n",
-      }
-  })
-}
-
-test "the largest numbers are read and printed exactly" with scenarios {
-  input = `
-    {"programs": [
-        {"id": "none", "capacity": 0, "weights": {"math": 1}},
-        {"id": "all", "capacity": 9223372036854775807, "weights": {"math": 1}}],
-      "applicants": [
-        {"id": "ann", "results": {"math": 9223372036854775806}, "choices": ["none", "all"]}]}
-    `
-  with_tool(() => {
-    output = run_command("place - --ties reject", input).stdout
-    expect output.contains(`"cutoff": 9223372036854775807,`)
-    expect output.contains(`"lowest_admitted": 9223372036854775806,`)
-    expect output.contains(`"empty_places": 9223372036854775806,`)
-    expect output.contains("\"score\": 9223372036854775806\n")
-  })
-}
-
-test "the command prints just what the library returns, whatever the names are" (
-  name: Text,
-  results: List<Whole>,
-  capacity: Whole,
-  ties: Policy,
-) with scenarios {
-  programs = [Program { id: name, capacity, weights: Map.of_pairs([(name, 1)]) }]
-  applicants = List.filled_by(results.size, at => Applicant {
-    id: "{name}{at}{name}",
-    results: Map.of_pairs([(name, results[at])]),
-    choices: [name],
-  })
-
-  input = json.encode(RoundFile { programs, applicants })
-  with_tool(() => {
-    placed = run_command("place - --ties {ties.name}", input)
-    compared = run_command("compare -", input)
-    explained = run_command("explain - --ties {ties.name}", input)
-    if results.has(Int.max_value()) {
-      expect placed.exit_code == 1 and compared.exit_code == 1 and explained.exit_code == 1
-    } else {
-      round = Round(programs, applicants)
-      expect json.decode_strict<Outcome>(placed.stdout) == place(round, ties)
-      expect json.decode_strict<Comparison>(compared.stdout) == compare(round)
-      expect json.decode_strict<Explanation>(explained.stdout) == explain(round, ties)
-    }
-  })
+fn with_tool(scene: fn()) {
+  scenarios.run(main, autostart: false, files: [("round.json", example)], scene)
 }
 
 // A mistake in the round is reported whoever is asked about, even if there's no such applicant.
@@ -584,30 +459,5 @@ test "half of a surrogate pair in any name or text is refused with its position"
       expect run.exit_code == 1 and run.stdout == ""
       expect run.stderr.ends_with("half of a surrogate pair at {cursor_after(example[..at])}\n")
     }
-  })
-}
-
-test "a missing file or policy exits with 2" with scenarios {
-  command = each("place", "explain")
-  with_tool(() => {
-    expect run_command("{command} x --ties admit")
-      == CommandResult { exit_code: 2, stderr: "cutoffs: \"x\": no such file or folder\n" }
-    expect run_command("{command} round.json")
-      == CommandResult { exit_code: 2, stderr: "cutoffs: --ties is needed (see --help)\n" }
-    expect run_command("{command} round.json --ties lottery").exit_code == 2
-  })
-}
-
-test "a second policy is refused, and never replaces the first" with scenarios {
-  first = each(Policy.all)
-  second = each(Policy.all)
-  arguments = each(
-    "place round.json --ties {first.name} --ties {second.name}",
-    "place --ties={first.name} round.json --ties={second.name}",
-    "explain round.json --ties {first.name} --ties {second.name}",
-  )
-  with_tool(() => {
-    expect run_command(arguments)
-      == CommandResult { exit_code: 2, stderr: "cutoffs: --ties was given twice (see --help)\n" }
   })
 }
