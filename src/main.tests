@@ -40,13 +40,37 @@ fn with_tool(scene: fn()) {
 }
 
 // A mistake in the round is reported whoever is asked about, even if there's no such applicant.
-const every_command: List<Text> = [
+pub const every_command: List<Text> = [
   "place - --ties admit",
   "compare -",
   "explain - --ties reject",
   "explain - --ties admit --applicant ann",
   "explain - --ties admit --applicant zed",
 ]
+
+// Expects every command to refuse a round in the same words, and returns them.
+pub fn refusal(input: [u8]) -> Text {
+  messages = every_command.map(arguments => failure_message(run_cutoffs(arguments, input), 1))
+  expect messages.all(message => message == messages[0])
+  messages[0]
+}
+
+// Returns what the three commands print for a round that they accept.
+pub fn answers(input: Str, ties: Policy) -> (Outcome, Comparison, Explanation) {
+  (
+    json.decode_strict<Outcome>(run_cutoffs("place - --ties {ties.name}", input).stdout),
+    json.decode_strict<Comparison>(run_cutoffs("compare -", input).stdout),
+    json.decode_strict<Explanation>(run_cutoffs("explain - --ties {ties.name}", input).stdout),
+  )
+}
+
+pub fn offers(outcome: Outcome) -> List<Offer?> { outcome.placements.map(placed => placed.offer) }
+
+// Returns a round with some of its text replaced. This is how a test varies a round.
+pub fn changed(round: Str, old_text: Str, new_text: Str) -> Text {
+  expect round.contains(old_text)
+  round.replace(old_text, new_text)
+}
 
 // Each row changes the example in one way.
 table Mistake     | right: Str      | wrong: Str              | message: Str {
@@ -235,141 +259,6 @@ test "a field that may be left out can't be null, negative or of another type" w
   })
 }
 
-// Returns what the three commands print for a round that they accept.
-fn answers(input: Str, ties: Policy) -> (Outcome, Comparison, Explanation) {
-  (
-    json.decode_strict<Outcome>(run_command("place - --ties {ties.name}", input).stdout),
-    json.decode_strict<Comparison>(run_command("compare -", input).stdout),
-    json.decode_strict<Explanation>(run_command("explain - --ties {ties.name}", input).stdout),
-  )
-}
-
-fn offers(outcome: Outcome) -> List<Offer?> { outcome.placements.map(placed => placed.offer) }
-
-fn scored_statuses(explained: Explanation, at: Size) -> List<(Int, Status)> {
-  explained.applicants[at].choices.map(reason => {
-    (Int(reason.score else panic("the choice is eligible")), reason.status)
-  })
-}
-
-fn law_with_bonus(bonus: Str) -> Text {
-  `
-    {"programs": [
-        {"id": "law", "capacity": 1, "weights": {"essay": 2}, "first_choice_bonus": BONUS},
-        {"id": "art", "capacity": 1, "weights": {"essay": 1}}],
-      "applicants": [
-        {"id": "ann", "results": {"essay": 70}, "choices": ["law"]},
-        {"id": "bo", "results": {"essay": 72}, "choices": ["art", "law"]},
-        {"id": "cy", "results": {"essay": 90}, "choices": ["art"]}]}
-    `.replace("BONUS", bonus)
-}
-
-test "a bonus can beat a better result" with scenarios {
-  ties = each(Policy.all)
-  with_tool(() => {
-    (outcome, _, explained) = answers(law_with_bonus("5"), ties)
-    expect offers(outcome) == [
-      Offer { program: "law", choice: 1, score: 145 },
-      none,
-      Offer { program: "art", choice: 1, score: 90 },
-    ]
-    expect outcome.programs.map(listed => listed.cutoff) == [145, 73]
-    expect scored_statuses(explained, 1) == [(72, :below_cutoff), (144, :below_cutoff)]
-  })
-}
-
-test "a tie that a bonus makes is rejected or admitted whole" with scenarios {
-  with_tool(() => {
-    (rejecting, compared, explained) = answers(law_with_bonus("4"), :reject)
-    expect rejecting.programs[0].cutoff == 145 and rejecting.programs[0].empty_places == 1
-    expect scored_statuses(explained, 0) == [(144, :tie_rejected)]
-    expect scored_statuses(explained, 1) == [(72, :below_cutoff), (144, :tie_rejected)]
-
-    (admitting, _, _) = answers(law_with_bonus("4"), :admit)
-    expect offers(admitting)[0] == Offer { program: "law", choice: 1, score: 144 }
-    expect offers(admitting)[1] == Offer { program: "law", choice: 2, score: 144 }
-    expect admitting.programs[0].cutoff == 0 and admitting.programs[0].over_capacity == 1
-    expect compared.gains.map(gain => (gain.applicant, Int(gain.if_admitted.score)))
-      == [("ann", 144), ("bo", 144)]
-  })
-}
-
-test "a bonus counts toward the minimum score" with scenarios {
-  input = `
-    {"programs": [
-        {"id": "art", "capacity": 2, "weights": {"essay": 1}, "minimum_score": 60,
-         "first_choice_bonus": 5}],
-      "applicants": [
-        {"id": "ann", "results": {"essay": 55}, "choices": ["art"]},
-        {"id": "bo", "results": {"essay": 54}, "choices": ["art"]}]}
-    `
-  ties = each(Policy.all)
-  with_tool(() => {
-    (outcome, _, explained) = answers(input, ties)
-    expect offers(outcome) == [Offer { program: "art", choice: 1, score: 60 }, none]
-    expect outcome.programs[0].cutoff == 60
-    expect scored_statuses(explained, 1) == [(59, :below_minimum_score)]
-  })
-}
-
-test "someone who's turned away doesn't take a bonus on to their next choice" with scenarios {
-  input = `
-    {"programs": [
-        {"id": "law", "capacity": 1, "weights": {"essay": 1}, "first_choice_bonus": 10},
-        {"id": "art", "capacity": 1, "weights": {"essay": 1}, "first_choice_bonus": 10}],
-      "applicants": [
-        {"id": "ann", "results": {"essay": 80}, "choices": ["law"]},
-        {"id": "bo", "results": {"essay": 70}, "choices": ["law", "art"]}]}
-    `
-  ties = each(Policy.all)
-  with_tool(() => {
-    (outcome, _, _) = answers(input, ties)
-    expect offers(outcome) == [
-      Offer { program: "law", choice: 1, score: 90 },
-      Offer { program: "art", choice: 2, score: 70 },
-    ]
-    expect outcome.programs[0].cutoff == 81
-  })
-}
-
-test "a bonus that takes a score over the limit is refused, with the names" with scenarios {
-  input = `
-    {"programs": [{"id": "law", "capacity": 1, "weights": {"essay": 1}, "first_choice_bonus": 6}],
-      "applicants": [{"id": "ann", "results": {"essay": 9223372036854775800}, "choices": ["law"]}]}
-    `
-  stderr = `cutoffs: the score of applicant "ann" at "law" is above 9223372036854775806` + "\n"
-  ties = each(Policy.all)
-  with_tool(() => {
-    (outcome, _, _) = answers(input, ties)
-    expect offers(outcome)[0] == Offer { program: "law", choice: 1, score: 9223372036854775806 }
-    for arguments in every_command {
-      expect run_command(arguments, input: input.replace(": 6", ": 7"))
-        == CommandResult { exit_code: 1, stderr }
-    }
-  })
-}
-
-test "a bonus that isn't a whole number is refused, with the field's name" with scenarios {
-  input = law_with_bonus(each("null", "-1", "1.0"))
-  arguments = each(every_command)
-  with_tool(() => {
-    run = run_command(arguments, input)
-    expect run.exit_code == 1 and run.stdout == "" and run.stderr.contains("first_choice_bonus")
-  })
-}
-
-test "a bonus of 0 is the same as none" with scenarios {
-  input = law_with_bonus("0")
-  without = input.replace(`, "first_choice_bonus": 0`, "")
-  command = each("place", "explain")
-  ties = each(Policy.all)
-  arguments = each("{command} - --ties {ties.name}", "compare -")
-  with_tool(() => {
-    run = run_command(arguments, input)
-    expect run.exit_code == 0 and without != input and run == run_command(arguments, input: without)
-  })
-}
-
 test "a field that's left out isn't taken to be empty or 0" with scenarios {
   whole = `
     {"programs": [{"capacity": 0, "weights": {}, "id": "law"}],
@@ -402,10 +291,10 @@ test "a file that isn't UTF-8 is refused with a line and a column" with scenario
     expect run_command(arguments, input: latin_1) == CommandResult { exit_code: 1, stderr }
     expect run_command(arguments.replace_first(" -", " old.json"))
       == CommandResult { exit_code: 1, stderr }
-
-    (outcome, _, _) = answers("{before}ë{after}", :reject)
-    expect outcome.placements[0].applicant == "zoë" and offers(outcome) == [none]
   })
+
+  (outcome, _, _) = answers("{before}ë{after}", :reject)
+  expect outcome.placements[0].applicant == "zoë" and offers(outcome) == [none]
 }
 
 // Where an editor's cursor is after this text.
