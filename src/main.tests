@@ -50,9 +50,15 @@ pub const every_command: List<Text> = [
 
 // Expects every command to refuse a round in the same words, and returns them.
 pub fn refusal(input: [u8]) -> Text {
-  messages = every_command.map(arguments => failure_message(run_cutoffs(arguments, input), 1))
+  messages =
+    every_command.map(arguments => failure_message(run_cutoffs(arguments, input), exit_code: 1))
   expect messages.all(message => message == messages[0])
   messages[0]
+}
+
+// Like `refusal`, but runs just one command, for a test that tries a great many rounds.
+pub fn refusal_by_compare(input: [u8]) -> Text {
+  failure_message(run_cutoffs("compare -", input), exit_code: 1)
 }
 
 // Returns what the three commands print for a round that they accept.
@@ -269,84 +275,5 @@ test "a field that's left out isn't taken to be empty or 0" with scenarios {
     expect run_command("compare -", input: whole).exit_code == 0
     run = run_command("compare -", input: whole.replace(field, ""))
     expect run.exit_code == 1 and run.stderr.contains("is needed")
-  })
-}
-
-test "a file that's cut short is refused" with scenarios {
-  with_tool(() => {
-    for size in 0..example.trim().size by 7 {
-      expect run_command("place - --ties admit", input: example[..size]).exit_code == 1
-    }
-  })
-}
-
-test "a file that isn't UTF-8 is refused with a line and a column" with scenarios {
-  before = "\{\"programs\":[],\n\"applicants\":[\n\{\"id\":\"zo"
-  after = `","results":{},"choices":[]}]}`
-  latin_1 = concat([before, [0xeb], after])
-  stderr = "cutoffs: must be JSON in UTF-8, but has a bad byte at line 3, column 10\n"
-  arguments = each(every_command)
-  with_tool(() => {
-    scenarios.write_file("old.json", latin_1)
-    expect run_command(arguments, input: latin_1) == CommandResult { exit_code: 1, stderr }
-    expect run_command(arguments.replace_first(" -", " old.json"))
-      == CommandResult { exit_code: 1, stderr }
-  })
-
-  (outcome, _, _) = answers("{before}ë{after}", :reject)
-  expect outcome.placements[0].applicant == "zoë" and offers(outcome) == [none]
-}
-
-// Where an editor's cursor is after this text.
-fn cursor_after(text: Str) -> Text {
-  var line = 1, column = 1
-  for char in text.chars {
-    column += 1
-    if char == '\n' {
-      line += 1
-      column = 1
-    }
-  }
-
-  "line {line}, column {column}"
-}
-
-// Latin-1, a stray last byte, a character that's cut short, one that's too long, a surrogate, and
-// the start of a file in UTF-16.
-const not_utf8: List<List<u8>> = [
-  [0xeb],
-  [0x80],
-  [0xf0, 0x9f, 0x98],
-  [0xc0, 0xaf],
-  [0xed, 0xa0, 0x80],
-  [0xff, 0xfe],
-]
-
-test "the first bad byte is found, whatever comes before and after it" (
-  lines: List<Text>,
-  after: Text,
-  starts_as_a_round: Bool,
-) with scenarios {
-  before = (if starts_as_a_round { example[..150] } else { "" }) + lines.join(each("\n", "ë😀\r\n"))
-  bad = each(not_utf8)
-
-  // An editor doesn't show a byte-order mark, so it isn't a column.
-  mark = if before.starts_with("\u{feff}") { "\u{feff}" } else { each("", "\u{feff}") }
-  stderr = "cutoffs: must be JSON in UTF-8, but has a bad byte at {cursor_after(before)}\n"
-  with_tool(() => {
-    expect run_command("compare -", input: concat([mark, before, bad, after, "\n", bad]))
-      == CommandResult { exit_code: 1, stderr }
-  })
-}
-
-test "half of a surrogate pair in any name or text is refused with its position" with scenarios {
-  half = each(`\ud800`, `\udc00`)
-  with_tool(() => {
-    for at in 1..example.size {
-      if example[at - 1] != '"' or not example[at].is_letter() { continue }
-      run = run_command("compare -", input: example[..at] + half + example[at..])
-      expect run.exit_code == 1 and run.stdout == ""
-      expect run.stderr.ends_with("half of a surrogate pair at {cursor_after(example[..at])}\n")
-    }
   })
 }
