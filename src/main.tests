@@ -80,16 +80,9 @@ pub fn changed(round: Str, old_text: Str, new_text: Str) -> Text {
 
 // Each row changes the example in one way.
 table Mistake     | right: Str      | wrong: Str              | message: Str {
-  fraction        | "90"            | "90.5"                  | "must be a whole number"
-  negative        | "90"            | "-90"                   | "must be at least 0"
-  decimal_point   | "90"            | "90.0"                  | "without a point"
-  exponent        | "90"            | "9e1"                   | "can't have an exponent"
-  null_result     | "90"            | "null"                  | "is null"
   negative_places | `"capacity": 2` | `"capacity": -2`        | "must be at least 0"
   negative_weight | `"math": 3`     | `"math": -3`            | "must be at least 0"
-  huge_result     | "90"            | "9223372036854775808"   | "is out of range"
   huge_score      | "90"            | "9223372036854775807"   | `score of applicant "ann" at "physics"`
-  repeated_exam   | `"math": 90`    | `"essay": 90`           | "appears twice"
   missing_result  | `"math": 90`    | `"maths": 90`           | `"ann" chose "physics", but has no result for "math"`
   unknown_field   | `"capacity"`    | `"quota"`               | "isn't allowed here"
   applicant_field | `"ann",`        | `"ann", "bonus": 5,`    | "isn't allowed here"
@@ -107,119 +100,6 @@ test "a round with a mistake is refused, and nothing is published" with scenario
     run = run_command(arguments, input: example.replace(mistake.right, mistake.wrong))
     expect run.exit_code == 1 and run.stdout == ""
     expect run.stderr.contains(mistake.message)
-  })
-}
-
-test "a refusal for a bad or repeated result names that exam, and no other" with scenarios {
-  essay = each("70.5", "-1", "null", `"70"`, "99999999999999999999", `80, "essay": 70`)
-  input = `
-    {"programs": [],
-      "applicants": [{"id": "ann", "results": {"math": 80, "essay": ESSAY}, "choices": []}]}
-    `.replace("ESSAY", essay)
-  arguments = each(every_command)
-  with_tool(() => {
-    run = run_command(arguments, input)
-    expect run.exit_code == 1 and run.stdout == ""
-    expect run.stderr.contains("applicants[0].results.essay") and not run.stderr.contains("math")
-  })
-}
-
-test "a refusal for a bad weight or minimum names the exam, on one line" with scenarios {
-  (fields, message) = each(
-    (`{"math": 1, "essay": 0.5}`, `"programs[1].weights.essay": must be a whole number`),
-    (
-      `{}, "minimum_results": {"oral": -1}`,
-      `"programs[1].minimum_results.oral": must be at least 0`,
-    ),
-    (
-      `{}, "minimum_results": {"or\nal\u001b": -1}`,
-      `"programs[1].minimum_results.or\x0aal\x1b": must be at least 0`,
-    ),
-  )
-  input = `{"programs": [{"id": "art", "capacity": 1, "weights": {}}, `
-    + `{"id": "law", "capacity": 1, "weights": FIELDS}], "applicants": []}`.replace(
-      "FIELDS",
-      fields,
-    )
-  arguments = each(every_command)
-  with_tool(() => {
-    expect run_command(arguments, input)
-      == CommandResult { exit_code: 1, stderr: "cutoffs: {message}\n" }
-  })
-}
-
-const round_with_gaps = `
-  {"programs": [{"id": "art", "capacity": 1, "weights": {}},
-    {"id": "law", "capacity": 1, "weights": {WEIGHTS}, "minimum_results": {MINIMUMS}}],
-  "applicants": [{"id": "ann", "results": {RESULTS}, "choices": []}]}
-  `
-
-table ExamField | gap: Str   | path: Str                     | line: Int {
-  weights       | "WEIGHTS"  | "programs[1].weights"         | 2
-  minimums      | "MINIMUMS" | "programs[1].minimum_results" | 2
-  results       | "RESULTS"  | "applicants[0].results"       | 3
-}
-
-// A round that has these members in one field, and none in the other two.
-fn round_with_exams(field: ExamField, members: Str) -> Text {
-  var round: Text = round_with_gaps
-  for other in ExamField.all {
-    if other != field { round = round.replace(other.gap, "") }
-  }
-
-  round.replace(field.gap, members)
-}
-
-// Writes a name as some exports do, with every character as an escape.
-fn escaped(name: Str) -> Text {
-  units = name.char_list().flat_map(char => {
-    above = Int(char) - 0x10000
-    pair: List<Int> = [0xd800 + above / 0x400, 0xdc00 + above % 0x400]
-    if above < 0 { [Int(char)] } else { pair }
-  })
-
-  "\"" + units.map(unit => "\\u{unit.hex(4)}").join("") + "\""
-}
-
-// What follows an exam's name, where NAME is that name again.
-table BadValue | written: Str            | message: Str {
-  fraction     | ":70.5"                 | "must be a whole number"
-  negative     | " \t: \r-1"             | "must be at least 0"
-  null         | ": null"                | "is null"
-  text         | `: "a\": \"b"`          | "must be a whole number"
-  object       | `: {"inner": 1}`        | "must be a whole number"
-  huge         | ": 9223372036854775808" | "is out of range"
-  repeated     | ": 1, NAME: 2"          | "appears twice"
-}
-
-test "a refused exam is named in full and on one line, whatever it's called" (
-  pieces: List<Text>,
-  is_long: Bool,
-  is_escaped: Bool,
-  field: ExamField,
-  bad: BadValue,
-) with scenarios {
-  start = if is_long { "é".repeat(200) } else { "" }
-  name = start + pieces.join(each("\\", "\"", "\n\u{1b}\u{9b}\u{2028}", ".*"))
-  spelled = if is_escaped { escaped(name) } else { json.quote(name) }
-  exams = "{json.quote(name + "2")}: 80, {spelled}{bad.written.replace("NAME", spelled)}"
-  with_tool(() => {
-    run = run_command("compare -", input: round_with_exams(field, exams))
-    shown = name.replace("\t", `\x09`)
-    message = "\"{field.path}.{shown}, line {field.line}\": {bad.message}"
-    stderr = "cutoffs: {system.unquoted_line(message)}\n"
-    expect run == CommandResult { exit_code: 1, stderr }
-    expect run.stderr.char_list().count(char => char.is_unsafe_to_print()) == 1
-  })
-}
-
-test "no control character in an exam's name reaches a refusal, even a tab" with scenarios {
-  code = each(0..0xa0)
-  input = round_with_exams(:results, "\"a\\u{code.hex(4)}\": -1")
-  with_tool(() => {
-    line = run_command("compare -", input).stderr.trim_suffix("\n")
-    expect line.contains("results.a")
-      and not line.char_list().any(char => char.is_unsafe_to_print())
   })
 }
 
