@@ -1,9 +1,11 @@
 // The rules of the first-choice bonus, as the command's answers show them.
-import admissions { Explanation, Offer, Policy, Status }
+import admissions { Explanation, Gain, Offer, Outcome, Policy, Status, Whole }
 import server/scenarios
 import ../main { answers, changed, offers, refusal, run_cutoffs }
 
 with scenarios
+
+fn cutoffs(outcome: Outcome) -> List<Whole> { outcome.programs.map(listed => listed.cutoff) }
 
 fn scored_statuses(explained: Explanation, at: Size) -> List<(Int, Status)> {
   explained.applicants[at].choices.map(reason => {
@@ -33,7 +35,7 @@ test "a bonus can beat a better result" {
     none,
     Offer { program: "art", choice: 1, score: 90 },
   ]
-  expect outcome.programs.map(listed => listed.cutoff) == [145, 73]
+  expect cutoffs(outcome) == [145, 73]
   expect scored_statuses(explained, 1) == [(72, :below_cutoff), (144, :below_cutoff)]
 }
 
@@ -83,6 +85,62 @@ test "someone who's turned away doesn't take a bonus on to their next choice" {
     Offer { program: "art", choice: 2, score: 70 },
   ]
   expect outcome.programs[0].cutoff == 81
+}
+
+test "a first choice with no places still takes the bonus, at a program with no weights" {
+  input = `
+    {"programs": [
+        {"id": "open", "capacity": 2, "weights": {}, "first_choice_bonus": 1},
+        {"id": "shut", "capacity": 0, "weights": {"essay": 1}}],
+      "applicants": [
+        {"id": "ann", "results": {"essay": 10}, "choices": ["open"]},
+        {"id": "bo", "results": {"essay": 90}, "choices": ["shut", "open"]},
+        {"id": "cy", "results": {"essay": 50}, "choices": ["shut", "open"]}]}
+    `
+  first = Offer { program: "open", choice: 1, score: 1 }
+  second = Offer { program: "open", choice: 2, score: 0 }
+
+  (rejecting, compared, if_rejected) = answers(input, :reject)
+  expect offers(rejecting) == [first, none, none]
+  expect cutoffs(rejecting) == [1, 91] and rejecting.programs[0].empty_places == 1
+  expect scored_statuses(if_rejected, 1) == [(90, :below_cutoff), (0, :tie_rejected)]
+  expect scored_statuses(if_rejected, 2) == [(50, :below_cutoff), (0, :tie_rejected)]
+
+  (admitting, _, if_admitted) = answers(input, :admit)
+  expect offers(admitting) == [first, second, second]
+  expect cutoffs(admitting) == [0, 91] and admitting.programs[0].over_capacity == 1
+  expect scored_statuses(if_admitted, 1) == [(90, :below_cutoff), (0, :offered)]
+  expect scored_statuses(if_admitted, 2) == [(50, :below_cutoff), (0, :offered)]
+
+  expect rejecting.programs[1].admitted == 0 and admitting.programs[1].admitted == 0
+  expect compared.gains == [
+    Gain { applicant: "bo", if_rejected: none, if_admitted: second },
+    Gain { applicant: "cy", if_rejected: none, if_admitted: second },
+  ]
+}
+
+test "a bonus that passes over an ineligible choice can make a tie at choice 2" {
+  input = `
+    {"programs": [
+        {"id": "law", "capacity": 1, "weights": {"essay": 1}, "minimum_results": {"oral": 50}},
+        {"id": "art", "capacity": 1, "weights": {"essay": 1}, "first_choice_bonus": 5}],
+      "applicants": [
+        {"id": "ann", "results": {"essay": 70}, "absent": ["oral"], "choices": ["law", "art"]},
+        {"id": "bo", "results": {"essay": 70}, "choices": ["art"]}]}
+    `
+  (rejecting, compared, explained) = answers(input, :reject)
+  expect cutoffs(rejecting) == [0, 76]
+  for reason in [explained.applicants[0].choices[1], explained.applicants[1].choices[0]] {
+    expect reason.score == 75 and reason.status is :tie_rejected
+  }
+
+  (admitting, _, _) = answers(input, :admit)
+  expect cutoffs(admitting) == [0, 0]
+  expect offers(admitting) == [
+    Offer { program: "art", choice: 2, score: 75 },
+    Offer { program: "art", choice: 1, score: 75 },
+  ]
+  expect compared.gains.map(gain => gain.applicant) == ["ann", "bo"]
 }
 
 test "a bonus of 0 is the same as none" {

@@ -1,7 +1,8 @@
 // Files that aren't well-formed JSON in UTF-8, and the position that their refusal gives.
+import admissions { Comparison }
 import server/scenarios
 import ../main {
-  answers, every_command, example, failure_message, offers, refusal, refusal_by_compare,
+  answers, changed, every_command, example, failure_message, offers, refusal, refusal_by_compare,
   run_cutoffs,
 }
 
@@ -31,6 +32,22 @@ const not_utf8: List<List<u8>> = [
   [0xed, 0xa0, 0x80],
   [0xff, 0xfe],
 ]
+
+test "a byte-order mark is skipped, and an empty file is refused" {
+  (_, compared, _) = answers("\u{feff}" + `{"programs":[],"applicants":[]}`, :reject)
+  expect compared == Comparison { gains: [], programs_if_rejected: [], programs_if_admitted: [] }
+  expect refusal("") == "must be JSON, but is empty"
+}
+
+test "a value that isn't JSON at all is refused with its position, and not its exam" {
+  input =
+    "\{\"programs\":[],\n\"applicants\":[\n" + `{"id":"ann","results":{"essay":70},"choices":[]}]}`
+  expect refusal(changed(input, "70", "070"))
+    == "must be JSON, but has a syntax error at line 3, column 32"
+  message = refusal(changed(input, "70", "NaN"))
+  expect message.contains("NaN") and message.contains("line 3, column 32")
+  expect not message.contains("essay")
+}
 
 test "a file that's cut short is refused" {
   for size in 0..example.trim().size by 7 {

@@ -69,6 +69,11 @@ test "an exam that's named twice is refused, with the exam and the line" {
     == `"applicants[0].results.essay, line 7": appears twice`
 }
 
+test "an exam is named twice even if one of the names is escaped" {
+  input = `{"programs":[],"applicants":[{"id":"ann","results":{"a":1,"\u0061":2},"choices":[]}]}`
+  expect refusal(input) == `"applicants[0].results.a": appears twice`
+}
+
 test "a refusal names the exam that's bad or repeated, and not the one before it" {
   two_exams = `
     {"programs": [],

@@ -24,6 +24,11 @@ test "a round with a mistake is refused, and nothing is published" {
   expect refusal(changed(example, mistake.right, mistake.wrong)).contains(mistake.message)
 }
 
+test "a tab or a line break in an id is escaped in its refusal" {
+  input = `{"programs": [], "applicants": [{"id": "a\tb", "results": {}, "choices": ["x\ny"]}]}`
+  expect refusal(input) == `applicant "a\x09b" chose "x\x0ay", which isn't a program`
+}
+
 test "a needed exam that's neither sat nor missed is refused, with the names" {
   input = `
     {"programs": [

@@ -10,6 +10,13 @@ fn complaint(arguments: Str, input: Str = "") -> Text {
   failure_message(run_cutoffs(arguments, input), exit_code: 2)
 }
 
+test "no command, or another command's option, exits with 2" {
+  expect complaint("") == "a command is needed (see --help)"
+  expect complaint("compare round.json --ties admit") == "unknown option --ties (see --help)"
+  expect complaint("place round.json --ties admit --applicant bo")
+    == "unknown option --applicant (see --help)"
+}
+
 test "a missing file or policy exits with 2" {
   command = each("place", "explain")
   expect complaint("{command} x --ties admit") == `"x": no such file or folder`
