@@ -114,6 +114,31 @@ test "of several mistakes, the first is reported" {
   expect Round(programs, [undecided, lost]) fails :repeated_choice("bo", "law")
 }
 
+test "of an applicant's mistakes, the one at their higher choice is reported" {
+  ann = Applicant { id: "ann", results: Map(), choices: ["law", each("art", "law")] }
+  expect Round(programs, [ann]) fails :missing_result("ann", "law", "essay")
+}
+
+test "of one choice's mistakes, the one at the earlier weight is reported" {
+  law = program("law", 1, 2, 2)
+  ann = Applicant { id: "ann", results: Map.of_pairs([("math", max_score)]), choices: ["law"] }
+  bo = Applicant { id: "bo", results: Map.of_pairs([("essay", max_score)]), choices: ["law"] }
+  expect Round([law], [ann]) fails :score_too_large("ann", "law")
+  expect Round([law], [bo]) fails :missing_result("bo", "law", "math")
+}
+
+test "a missing result is reported before a bonus that's too large" {
+  law = with_bonus(program("law", 1, 1, 1), 1)
+  ann = Applicant { id: "ann", results: Map.of_pairs([("math", max_score)]), choices: ["law"] }
+  expect Round([law], [ann]) fails :missing_result("ann", "law", "essay")
+}
+
+test "with no result for a minimum, a missing weighted result is reported, and not the sum" {
+  law = Program { ..program("law", 1, 2, 2), minimum_results: Map.of_pairs([("oral", 0)]) }
+  ann = Applicant { id: "ann", results: Map.of_pairs([("math", max_score)]), choices: ["law"] }
+  expect Round([law], [ann]) fails :missing_result("ann", "law", "essay")
+}
+
 test "an odd round is accepted if it has no mistake" {
   // Ids are compared exactly, and a program's id may be an applicant's too.
   odd_programs = [program("", 0, 0, 0), program("law", 1, 1, 0), program("Law", 1, 0, 1)]
