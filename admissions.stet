@@ -6,6 +6,7 @@ pub module
 
 import ./src/admissions/comparison as comparisons
 import ./src/admissions/explanation as explanations
+import ./src/admissions/input
 import ./src/admissions/outcome as outcomes
 import ./src/admissions/requirements
 import ./src/admissions/round as rounds
@@ -14,12 +15,12 @@ import ./src/admissions/ties as policies
 
 // What a caller gives. `Round(programs, applicants)` checks and scores them, or fails with a
 // Problem.
-pub type Program = rounds.Program
-pub type Applicant = rounds.Applicant
+pub type Program = input.Program
+pub type Applicant = input.Applicant
 pub type ByExam = scores.ByExam
 pub type Whole = scores.Whole
 pub type Round = rounds.Round
-pub type Problem = rounds.Problem
+pub type Problem = input.Problem
 pub type Policy = policies.Policy
 
 // What a caller gets.

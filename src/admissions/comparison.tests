@@ -1,5 +1,5 @@
 import random
-import ./round { Program }
+import ./input { Program }
 import ./samples { applicant, crowded_round, program, tied_round }
 
 test "the tied applicants gain, and so does the one that they would have pushed out" {

@@ -1,8 +1,9 @@
 // Why each applicant got or missed each of their choices, read from the published outcome.
 import json { Json }
+import ./input { Program }
 import ./outcome { Intake, Offer, Outcome, is_cutoff_of, is_placed_by, place, turned_away }
 import ./requirements { Unmet, is_eligible, lists_unmet, unmet_exams }
-import ./round { Program, Round, score_at }
+import ./round { Round, score_at }
 import ./scores { Score, Whole }
 import ./ties { Policy }
 

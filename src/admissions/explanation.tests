@@ -1,5 +1,5 @@
 import ./comparison { compare }
-import ./round { Applicant }
+import ./input { Applicant }
 import ./samples { applicant, program }
 
 fn essayist(id: Str, essay: Whole, take choices: List<Text>) -> Applicant {

@@ -1,5 +1,5 @@
 import random
-import ./round { Applicant, Program }
+import ./input { Applicant, Program }
 import ./samples { applicant, crowded_round, program, tied_round }
 
 test "rejecting a tie leaves a place empty, and it isn't offered to a lower score" {

@@ -1,6 +1,6 @@
 // Decides whether an applicant is eligible for a program, by the exams that it needs.
 import json { Json }
-import ./round { Applicant, Program }
+import ./input { Applicant, Program }
 import ./scores { Score, ScoreProblem, Whole, exact_score, max_score, weighted_score }
 
 // A needed exam that an applicant missed or failed.

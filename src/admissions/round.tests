@@ -1,4 +1,5 @@
 import ./samples { applicant, program }
+import ./scores { Whole, max_score }
 
 const programs: List<Program> = [program("physics", 2, 3, 1), program("law", 5, 0, 2)]
 

@@ -1,6 +1,7 @@
 // Short ways to write a round that has two exams, for the library's tests.
 import random
-import ./round { Applicant, Program, Round }
+import ./input { Applicant, Program }
+import ./round { Round }
 import ./scores { Whole }
 
 pub fn program(id: Str, capacity: Whole, math: Whole, essay: Whole) -> Program {
