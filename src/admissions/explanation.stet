@@ -3,8 +3,9 @@ import json { Json }
 import ./input { Program }
 import ./outcome { Intake, Offer, Outcome, is_cutoff_of, is_placed_by, place, turned_away }
 import ./requirements { Unmet, is_eligible, lists_unmet, unmet_exams }
-import ./round { Round, score_at }
+import ./round { Round }
 import ./scores { Score, Whole }
+import ./scoring { score_at }
 import ./ties { Policy }
 
 // A choice has the first of these that applies.

@@ -1,7 +1,7 @@
 // Decides whether an applicant is eligible for a program, by the exams that it needs.
 import json { Json }
 import ./input { Applicant, Program }
-import ./scores { Score, ScoreProblem, Whole, exact_score, max_score, weighted_score }
+import ./scores { Whole }
 
 // A needed exam that an applicant missed or failed.
 pub data Unmet {
@@ -32,53 +32,6 @@ pub spec fn is_eligible(applicant: Applicant, program: Program) -> Bool {
     and every exam, minimum in program.minimum_results {
       applicant.results.get(exam) is some(points) and points >= minimum
     }
-}
-
-// Returns the applicant's score at a program, with `bonus` in it, or none if they're ineligible
-// there. `absent` is their own list as a Set, so that a long one isn't searched for each exam.
-pub fn score_if_eligible(
-  applicant: Applicant,
-  absent: Set<Text>,
-  program: Program,
-  bonus: Whole,
-) -> Score? fails ScoreProblem {
-  proved require every exam: Text { absent.has(exam) == applicant.absent.has(exam) }
-  proved require every exam in applicant.absent { not applicant.results.has(exam) }
-
-  // **Eligibility.** Just the eligible choices have a score, so only they can have too large a one.
-  spec exact = exact_score(program.weights, applicant.results) + bonus
-  spec eligible = is_eligible(applicant, program)
-  claim if succeeds {
-    if result is some(score) { eligible and score == exact } else { not eligible }
-  }
-
-  claim succeeds
-    == (has_no_unknown_exam(applicant, program) and (not eligible or exact <= max_score))
-  claim if fails :missing_result(exam) { is_unknown(applicant, program, exam) }
-  claim if fails :too_large { eligible and exact > max_score }
-
-  results = applicant.results
-  missed_weighted =
-    not absent.is_empty() and program.weights.any((exam, weight) => weight > 0 and absent.has(exam))
-  reached_minimums = program.minimum_results.all(
-    (exam, minimum) => results.get(exam) is some(points) and points >= minimum
-  )
-  if reached_minimums and not missed_weighted {
-    sum = weighted_score(program.weights, results)
-    if bonus > max_score - sum { fail :too_large }
-    return sum + bonus
-  }
-
-  // A lost result or a misspelled exam is still a mistake, though it couldn't save this choice.
-  for exam, weight in program.weights {
-    if weight > 0 and not results.has(exam) and not absent.has(exam) { fail :missing_result(exam) }
-  }
-
-  for exam, _ in program.minimum_results {
-    if not results.has(exam) and not absent.has(exam) { fail :missing_result(exam) }
-  }
-
-  none
 }
 
 // Whether a program needs this exam, and the applicant was absent from it or is below its minimum.

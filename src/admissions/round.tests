@@ -1,5 +1,5 @@
 import ./samples { applicant, program }
-import ./scores { Whole, max_score }
+import ./scores { max_score }
 
 const programs: List<Program> = [program("physics", 2, 3, 1), program("law", 5, 0, 2)]
 
@@ -58,55 +58,6 @@ test "a score that doesn't fit is refused" {
   )
 }
 
-fn with_bonus(take given: Program, first_choice_bonus: Whole) -> Program {
-  Program { ..given, first_choice_bonus }
-}
-
-// One applicant's score at each of their choices.
-fn scores_of(ann: Applicant, offered: List<Program>) -> List<Int?> {
-  Round(offered, [ann]).market.choices[0].map(choice => choice.score.map(score => Int(score)))
-}
-
-test "a bonus is added once, unweighted, and only at the first choice" {
-  generous = programs.map(given => with_bonus(given, 5))
-  expect scores_of(applicant("ann", 80, 50, ["physics", "law"]), generous) == [295, 100]
-  expect scores_of(applicant("ann", 80, 50, ["law", "physics"]), generous) == [105, 290]
-  expect scores_of(applicant("ann", 80, 50, []), generous).is_empty()
-}
-
-test "a first choice that has no bonus, no places or too high a minimum score is still first" {
-  law = program("law", 1, 0, 1)
-  first = each(law, Program { ..law, capacity: 0 }, Program { ..law, minimum_score: 99 })
-  art = with_bonus(program("art", 1, 0, 1), 5)
-  expect scores_of(applicant("ann", 0, 50, ["law", "art"]), [first, art]) == [50, 50]
-}
-
-test "the bonus passes over ineligible choices, and doesn't help to reach a minimum result" {
-  ann = Applicant { ..applicant("ann", 49, 70, ["a", "b", "c", "d"]), absent: ["oral"] }
-  var offered = ann.choices.map(id => with_bonus(program(id, 1, 0, 1), 5))
-  offered[0].minimum_results["math"] = 50
-  offered[1].weights["oral"] = 1
-  expect scores_of(ann, offered) == [none, none, 75, 70]
-}
-
-test "the limit on a score applies with the bonus in it" {
-  law = program("law", 1, 0, 1)
-  ann = applicant("ann", 0, 9_223_372_036_854_775_800, ["law"])
-  expect scores_of(ann, [with_bonus(law, 6)]) == [9_223_372_036_854_775_806]
-  expect Round([with_bonus(law, each(7, 8, Int.max_value()))], [ann]) fails :score_too_large(
-    "ann",
-    "law",
-  )
-}
-
-test "a bonus that nobody is due can't be too large" {
-  ann = applicant("ann", 0, 70, ["a", "b", "c"])
-  var offered = ann.choices.map(id => with_bonus(program(id, 1, 0, 1), Int.max_value()))
-  offered[0].minimum_results["math"] = 1
-  offered[1].first_choice_bonus = 1
-  expect scores_of(ann, offered) == [none, 71, 70]
-}
-
 test "of several mistakes, the first is reported" {
   lost = applicant("ann", 1, 1, ["art", "law", "law"])
   undecided = applicant("bo", 1, 1, ["law", "law", "art"])
@@ -118,26 +69,6 @@ test "of several mistakes, the first is reported" {
 test "of an applicant's mistakes, the one at their higher choice is reported" {
   ann = Applicant { id: "ann", results: Map(), choices: ["law", each("art", "law")] }
   expect Round(programs, [ann]) fails :missing_result("ann", "law", "essay")
-}
-
-test "of one choice's mistakes, the one at the earlier weight is reported" {
-  law = program("law", 1, 2, 2)
-  ann = Applicant { id: "ann", results: Map.of_pairs([("math", max_score)]), choices: ["law"] }
-  bo = Applicant { id: "bo", results: Map.of_pairs([("essay", max_score)]), choices: ["law"] }
-  expect Round([law], [ann]) fails :score_too_large("ann", "law")
-  expect Round([law], [bo]) fails :missing_result("bo", "law", "math")
-}
-
-test "a missing result is reported before a bonus that's too large" {
-  law = with_bonus(program("law", 1, 1, 1), 1)
-  ann = Applicant { id: "ann", results: Map.of_pairs([("math", max_score)]), choices: ["law"] }
-  expect Round([law], [ann]) fails :missing_result("ann", "law", "essay")
-}
-
-test "with no result for a minimum, a missing weighted result is reported, and not the sum" {
-  law = Program { ..program("law", 1, 2, 2), minimum_results: Map.of_pairs([("oral", 0)]) }
-  ann = Applicant { id: "ann", results: Map.of_pairs([("math", max_score)]), choices: ["law"] }
-  expect Round([law], [ann]) fails :missing_result("ann", "law", "essay")
 }
 
 test "an odd round is accepted if it has no mistake" {

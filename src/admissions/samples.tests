@@ -12,6 +12,16 @@ pub fn applicant(id: Str, math: Whole, essay: Whole, take choices: List<Text>) -
   Applicant { id, results: Map.of_pairs([("math", math), ("essay", essay)]), choices }
 }
 
+// It weights essay and not music, and has minimum results in english and interview.
+pub fn strict_law() -> Program {
+  Program {
+    id: "law",
+    capacity: 1,
+    weights: Map.of_pairs([("essay", 2), ("music", 0)]),
+    minimum_results: Map.of_pairs([("english", 50), ("interview", 0)]),
+  }
+}
+
 // Bo and Cy have different results, but tie at 260 for the second place in physics. If they're
 // rejected there, Cy takes the one place in law from Di.
 pub fn tied_round() -> Round {

@@ -1,0 +1,123 @@
+import ./round { Round }
+import ./samples { applicant, program, strict_law }
+
+fn by_exam(math: Whole, essay: Whole) -> ByExam { Map.of_pairs([("math", math), ("essay", essay)]) }
+
+test "each result counts as many times as its weight" {
+  expect weighted_score(by_exam(3, 1), by_exam(80, 50)) == 290
+  expect weighted_score(by_exam(1, 3), by_exam(80, 50)) == 230
+  expect weighted_score(Map(), by_exam(80, 50)) == 0
+}
+
+test "only an exam that has weight needs a result" {
+  results: ByExam = Map.of_pairs([("math", 80), ("art", 99)])
+  expect weighted_score(by_exam(2, 0), results) == 160
+  expect weighted_score(by_exam(2, 1), results) fails :missing_result("essay")
+}
+
+test "scores that a float would confuse stay apart" {
+  expect weighted_score(by_exam(1, 1), by_exam(1 << 53, 1)) == 9_007_199_254_740_993
+}
+
+test "a score that doesn't fit is refused" {
+  expect weighted_score(by_exam(1, 1), by_exam(max_score - 1, 1)) == max_score
+  expect weighted_score(by_exam(1, 1), by_exam(max_score, 1)) fails :too_large
+  expect weighted_score(by_exam(1 << 32, 0), by_exam(1 << 32, 0)) fails :too_large
+}
+
+fn score_at_law(results: List<(Text, Whole)>, absent: List<Text> = []) -> Score? {
+  ann = Applicant { id: "ann", results: Map.of_pairs(results), choices: ["law"], absent }
+  score_if_eligible(ann, Set.of(absent), strict_law(), bonus: 0)
+}
+
+test "a minimum result has to be reached, and adds nothing to the score" {
+  expect score_at_law([("essay", 70), ("english", 50), ("interview", 0)]) == 140
+  expect score_at_law([("essay", 70), ("english", 49), ("interview", 99)]) is none
+}
+
+test "an absence only matters if the exam is weighted above 0 or has a minimum, even of 0" {
+  expect score_at_law([("english", 50), ("interview", 0)], absent: ["essay"]) is none
+  expect score_at_law([("essay", 70), ("interview", 0)], absent: ["english"]) is none
+  expect score_at_law([("essay", 70), ("english", 50)], absent: ["interview"]) is none
+  expect score_at_law([("essay", 70), ("english", 50), ("interview", 0)], ["music", "art"]) == 140
+}
+
+test "only an eligible choice can have too large a score" {
+  expect score_at_law([("essay", max_score), ("english", 50), ("interview", 0)]) fails :too_large
+  expect score_at_law([("essay", max_score), ("english", 49), ("interview", 0)]) is none
+}
+
+test "a needed exam has to be accounted for, even if the choice is ineligible anyway" {
+  expect score_at_law([("essay", 70), ("english", 50)]) fails :missing_result("interview")
+  expect score_at_law([("english", 49), ("interview", 0)]) fails :missing_result("essay")
+  expect score_at_law([], absent: ["essay"]) fails :missing_result("english")
+}
+
+fn with_bonus(take given: Program, first_choice_bonus: Whole) -> Program {
+  Program { ..given, first_choice_bonus }
+}
+
+// One applicant's score at each of their choices.
+fn scores_of(ann: Applicant, offered: List<Program>) -> List<Int?> {
+  Round(offered, [ann]).market.choices[0].map(choice => choice.score.map(score => Int(score)))
+}
+
+test "a bonus is added once, unweighted, and only at the first choice" {
+  generous = [with_bonus(program("physics", 2, 3, 1), 5), with_bonus(program("law", 5, 0, 2), 5)]
+  expect scores_of(applicant("ann", 80, 50, ["physics", "law"]), generous) == [295, 100]
+  expect scores_of(applicant("ann", 80, 50, ["law", "physics"]), generous) == [105, 290]
+  expect scores_of(applicant("ann", 80, 50, []), generous).is_empty()
+}
+
+test "a first choice that has no bonus, no places or too high a minimum score is still first" {
+  law = program("law", 1, 0, 1)
+  first = each(law, Program { ..law, capacity: 0 }, Program { ..law, minimum_score: 99 })
+  art = with_bonus(program("art", 1, 0, 1), 5)
+  expect scores_of(applicant("ann", 0, 50, ["law", "art"]), [first, art]) == [50, 50]
+}
+
+test "the bonus passes over ineligible choices, and doesn't help to reach a minimum result" {
+  ann = Applicant { ..applicant("ann", 49, 70, ["a", "b", "c", "d"]), absent: ["oral"] }
+  var offered = ann.choices.map(id => with_bonus(program(id, 1, 0, 1), 5))
+  offered[0].minimum_results["math"] = 50
+  offered[1].weights["oral"] = 1
+  expect scores_of(ann, offered) == [none, none, 75, 70]
+}
+
+test "the limit on a score applies with the bonus in it" {
+  law = program("law", 1, 0, 1)
+  ann = applicant("ann", 0, 9_223_372_036_854_775_800, ["law"])
+  expect scores_of(ann, [with_bonus(law, 6)]) == [9_223_372_036_854_775_806]
+  expect Round([with_bonus(law, each(7, 8, Int.max_value()))], [ann]) fails :score_too_large(
+    "ann",
+    "law",
+  )
+}
+
+test "a bonus that nobody is due can't be too large" {
+  ann = applicant("ann", 0, 70, ["a", "b", "c"])
+  var offered = ann.choices.map(id => with_bonus(program(id, 1, 0, 1), Int.max_value()))
+  offered[0].minimum_results["math"] = 1
+  offered[1].first_choice_bonus = 1
+  expect scores_of(ann, offered) == [none, 71, 70]
+}
+
+test "of one choice's mistakes, the one at the earlier weight is reported" {
+  law = program("law", 1, 2, 2)
+  ann = Applicant { id: "ann", results: Map.of_pairs([("math", max_score)]), choices: ["law"] }
+  bo = Applicant { id: "bo", results: Map.of_pairs([("essay", max_score)]), choices: ["law"] }
+  expect Round([law], [ann]) fails :score_too_large("ann", "law")
+  expect Round([law], [bo]) fails :missing_result("bo", "law", "math")
+}
+
+test "a missing result is reported before a bonus that's too large" {
+  law = with_bonus(program("law", 1, 1, 1), 1)
+  ann = Applicant { id: "ann", results: Map.of_pairs([("math", max_score)]), choices: ["law"] }
+  expect Round([law], [ann]) fails :missing_result("ann", "law", "essay")
+}
+
+test "with no result for a minimum, a missing weighted result is reported, and not the sum" {
+  law = Program { ..program("law", 1, 2, 2), minimum_results: Map.of_pairs([("oral", 0)]) }
+  ann = Applicant { id: "ann", results: Map.of_pairs([("math", max_score)]), choices: ["law"] }
+  expect Round([law], [ann]) fails :missing_result("ann", "law", "essay")
+}
