@@ -135,7 +135,7 @@ any bonus, so two people with the same results may not be tied. A program *turns
 chose it and is eligible, but is offered a lower choice or nothing.
 
 **The round** ([round.stet](src/admissions/round.stet),
-[requirements.stet](src/admissions/requirements.stet))
+[scoring.stet](src/admissions/scoring.stet), [requirements.stet](src/admissions/requirements.stet))
 
 - A round is accepted exactly when no id is used twice, every choice names a program, nobody
   repeats a choice, every needed exam is in `results` or `absent`, no exam is in both, and no

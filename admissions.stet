@@ -7,18 +7,18 @@ pub module
 import ./src/admissions/comparison as comparisons
 import ./src/admissions/explanation as explanations
 import ./src/admissions/input
+import ./src/admissions/numbers
 import ./src/admissions/outcome as outcomes
 import ./src/admissions/requirements
 import ./src/admissions/round as rounds
-import ./src/admissions/scores
 import ./src/admissions/ties as policies
 
 // What a caller gives. `Round(programs, applicants)` checks and scores them, or fails with a
 // Problem.
 pub type Program = input.Program
 pub type Applicant = input.Applicant
-pub type ByExam = scores.ByExam
-pub type Whole = scores.Whole
+pub type ByExam = numbers.ByExam
+pub type Whole = numbers.Whole
 pub type Round = rounds.Round
 pub type Problem = input.Problem
 pub type Policy = policies.Policy
@@ -28,7 +28,7 @@ pub type Outcome = outcomes.Outcome
 pub type Intake = outcomes.Intake
 pub type Placement = outcomes.Placement
 pub type Offer = outcomes.Offer
-pub type Score = scores.Score
+pub type Score = numbers.Score
 pub type Comparison = comparisons.Comparison
 pub type Gain = comparisons.Gain
 pub type Explanation = explanations.Explanation

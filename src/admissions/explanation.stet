@@ -1,10 +1,10 @@
 // Why each applicant got or missed each of their choices, read from the published outcome.
 import json { Json }
 import ./input { Program }
+import ./numbers { Score, Whole }
 import ./outcome { Intake, Offer, Outcome, is_cutoff_of, is_placed_by, place, turned_away }
 import ./requirements { Unmet, is_eligible, lists_unmet, unmet_exams }
 import ./round { Round }
-import ./scores { Score, Whole }
 import ./scoring { score_at }
 import ./ties { Policy }
 

@@ -1,6 +1,6 @@
 // The programs and applicants that a caller gives, and the mistakes that they can have.
 import json { Json }
-import ./scores { ByExam, Whole, max_score }
+import ./numbers { ByExam, Whole, max_score }
 
 pub data Program is Json {
   id: Text,

@@ -1,6 +1,6 @@
 // An admission round as plain numbers, and the rule that places an applicant under given cutoffs.
 // Programs and applicants are known here by their positions.
-import ./scores { Score, Whole }
+import ./numbers { Score, Whole }
 
 // One of an applicant's choices, with their score there, including any bonus. It has no score if
 // they're ineligible there, and then it meets no cutoff.

@@ -4,8 +4,8 @@ part proofs/outcome
 import json { Json }
 import ./input { Applicant, Program }
 import ./market { Application, meets_cutoff, placement, seat }
+import ./numbers { Score, Whole }
 import ./round { Round }
-import ./scores { Score, Whole }
 import ./search { lowest_cutoffs }
 import ./ties { Policy, admitted, is_feasible, is_lower_bound, seats_under }
 

@@ -1,6 +1,6 @@
 // The applicants that one program is holding for now. They join one at a time, but can only leave
 // as a whole tied group.
-import ./scores { Score }
+import ./numbers { Score }
 
 // A SortedMap would do the work of both collections, but its `put` can't be proved not to panic.
 pub type Pool {

@@ -5,10 +5,10 @@ part proofs/promises
 import ./explanation { explain }
 import ./input { Applicant, Program }
 import ./market { Seat }
+import ./numbers { Score, Whole }
 import ./outcome { Placement, is_placed_by, place, scores_offered, turned_away, was_turned_away }
 import ./requirements { Unmet, has_no_unknown_exam, is_eligible, lists_unmet }
 import ./round { Round }
-import ./scores { Score, Whole }
 import ./scoring { exact_score, is_eligible_for, score_at }
 import ./ties {
   Policy, admitted, admitted_above, is_feasible, is_lower_bound, is_within_capacity, seats_under,

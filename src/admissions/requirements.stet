@@ -1,7 +1,7 @@
 // Decides whether an applicant is eligible for a program, by the exams that it needs.
 import json { Json }
 import ./input { Applicant, Program }
-import ./scores { Whole }
+import ./numbers { Whole }
 
 // A needed exam that an applicant missed or failed.
 pub data Unmet {

@@ -1,5 +1,5 @@
+import ./numbers { max_score }
 import ./samples { applicant, program }
-import ./scores { max_score }
 
 const programs: List<Program> = [program("physics", 2, 3, 1), program("law", 5, 0, 2)]
 

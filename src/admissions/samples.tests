@@ -1,8 +1,8 @@
 // Short ways to write a round that has two exams, for the library's tests.
 import random
 import ./input { Applicant, Program }
+import ./numbers { Whole }
 import ./round { Round }
-import ./scores { Whole }
 
 pub fn program(id: Str, capacity: Whole, math: Whole, essay: Whole) -> Program {
   Program { id, capacity, weights: Map.of_pairs([("math", math), ("essay", essay)]) }

@@ -1,8 +1,8 @@
 // Checks an applicant's choices, and scores each eligible one in exact whole numbers.
 import ./input { Applicant, Problem, Program }
 import ./market { Application }
+import ./numbers { ByExam, Score, Whole, max_score }
 import ./requirements { has_no_unknown_exam, is_eligible, is_unknown }
-import ./scores { ByExam, Score, Whole, max_score }
 
 type ScoreProblem = missing_result(exam: Text) | too_large
 

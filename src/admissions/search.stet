@@ -8,8 +8,8 @@
 part proofs/search
 
 import ./market { Application, Market, Seat, meets_cutoff, seat }
+import ./numbers { Score, Whole }
 import ./pool { LastTie, Pool }
-import ./scores { Score, Whole }
 import ./ties {
   Policy, admitted, admitted_above, has_room, is_at_most, is_feasible, is_lower_bound,
   is_within_capacity, seats_under,

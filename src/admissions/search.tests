@@ -31,7 +31,7 @@ test "a program with no places admits nobody" {
 }
 
 test "a cutoff can rise above the highest possible score" {
-  top = scores.max_score
+  top = numbers.max_score
   expect lowest_cutoffs(one_program(1, [top, top]), :reject) == [Int.max_value()]
 }
 

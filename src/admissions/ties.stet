@@ -1,6 +1,6 @@
 // The two tie policies, and what each allows a program to admit.
 import ./market { Market, Seat, seat }
-import ./scores { Whole }
+import ./numbers { Whole }
 
 // What happens to a group of equal scores that only partly fits.
 pub type Policy =
