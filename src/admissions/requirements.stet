@@ -1,4 +1,5 @@
-// Decides whether an applicant is eligible for a program, by the exams that it needs.
+// Decides whether an applicant is eligible for a program, by the exams that it needs, and lists
+// those where they fall short.
 import json { Json }
 import ./input { Applicant, Program }
 import ./numbers { Whole }
@@ -32,6 +33,20 @@ pub spec fn is_eligible(applicant: Applicant, program: Program) -> Bool {
     and every exam, minimum in program.minimum_results {
       applicant.results.get(exam) is some(points) and points >= minimum
     }
+}
+
+// `absent` is the applicant's own list as a Set.
+pub fn meets_requirements(applicant: Applicant, absent: Set<Text>, program: Program) -> Bool {
+  proved require every exam: Text { absent.has(exam) == applicant.absent.has(exam) }
+  proved require every exam in applicant.absent { not applicant.results.has(exam) }
+  claim result == is_eligible(applicant, program)
+
+  missed_weighted =
+    not absent.is_empty() and program.weights.any((exam, weight) => weight > 0 and absent.has(exam))
+  not missed_weighted
+    and program.minimum_results.all(
+      (exam, minimum) => applicant.results.get(exam) is some(points) and points >= minimum
+    )
 }
 
 // Whether a program needs this exam, and the applicant was absent from it or is below its minimum.

@@ -2,10 +2,10 @@
 import ./input { Applicant, Problem, Program }
 import ./market { Application }
 import ./numbers { ByExam, Score, Whole, max_score }
-import ./requirements { has_no_unknown_exam, is_eligible, is_unknown }
+import ./requirements { has_no_unknown_exam, is_eligible, is_unknown, meets_requirements }
 
-type ScoreProblem = missing_result(exam: Text) | too_large
-
+// Returns an applicant's choices with their scores, or fails with their first mistake. Each choice
+// is checked and scored before the next one is looked at.
 pub fn scored_choices(
   applicant: Applicant,
   programs: [Program],
@@ -37,14 +37,7 @@ pub fn scored_choices(
     prove is_eligible_for(applicant, programs, id) == is_eligible(applicant, programs[program])
     prove puts_first(applicant, programs, id)
       == (not has_eligible_choice and is_eligible(applicant, programs[program]))
-    bonus = if has_eligible_choice { 0 } else { programs[program].first_choice_bonus }
-    score = score_if_eligible(applicant, absent, programs[program], bonus) catch problem {
-      match problem {
-        :missing_result(exam) => fail :missing_result(applicant.id, id, exam)
-        :too_large => fail :score_too_large(applicant.id, id)
-      }
-    }
-
+    score = score_choice(applicant, absent, programs[program], is_first: not has_eligible_choice)
     if score is not none { has_eligible_choice = true }
     choices.push(Application { program, score })
   }
@@ -52,72 +45,75 @@ pub fn scored_choices(
   choices
 }
 
-// Returns the applicant's score at a program, with `bonus` in it, or none if they're ineligible
-// there. `absent` is their own list as a Set, so that a long one isn't searched for each exam.
-fn score_if_eligible(
-  applicant: Applicant,
-  absent: Set<Text>,
-  program: Program,
-  bonus: Whole,
-) -> Score? fails ScoreProblem {
+// Returns the applicant's score at a program, or none if they're ineligible there. `is_first` says
+// that none of their higher choices is eligible. `absent` is their own list as a Set, so that a
+// long one isn't searched for each exam.
+fn score_choice(applicant: Applicant, absent: Set<Text>, program: Program, is_first: Bool) -> Score?
+    fails Problem {
   proved require every exam: Text { absent.has(exam) == applicant.absent.has(exam) }
   proved require every exam in applicant.absent { not applicant.results.has(exam) }
 
-  // **Eligibility.** Just the eligible choices have a score, so only they can have too large a one.
-  spec exact = exact_score(program.weights, applicant.results) + bonus
-  spec eligible = is_eligible(applicant, program)
+  // **Exact scores.** Just the eligible choices have a score, which is the exact weighted sum plus
+  // any bonus. A choice is refused only if a result is missing or that score doesn't fit.
+  spec due = if is_first { program.first_choice_bonus } else { 0 }
+  spec exact = exact_score(program.weights, applicant.results) + due
+  spec may_enter = is_eligible(applicant, program)
   claim if succeeds {
-    if result is some(score) { eligible and score == exact } else { not eligible }
+    if result is some(score) { may_enter and score == exact } else { not may_enter }
   }
 
   claim succeeds
-    == (has_no_unknown_exam(applicant, program) and (not eligible or exact <= max_score))
-  claim if fails :missing_result(exam) { is_unknown(applicant, program, exam) }
-  claim if fails :too_large { eligible and exact > max_score }
-
-  results = applicant.results
-  missed_weighted =
-    not absent.is_empty() and program.weights.any((exam, weight) => weight > 0 and absent.has(exam))
-  reached_minimums = program.minimum_results.all(
-    (exam, minimum) => results.get(exam) is some(points) and points >= minimum
-  )
-  if reached_minimums and not missed_weighted {
-    sum = weighted_score(program.weights, results)
-    if bonus > max_score - sum { fail :too_large }
-    return sum + bonus
+    == (has_no_unknown_exam(applicant, program) and (not may_enter or exact <= max_score))
+  claim if fails problem {
+    match problem {
+      :missing_result(who, id, exam) =>
+        who == applicant.id and id == program.id and is_unknown(applicant, program, exam)
+      :score_too_large(who, id) =>
+        who == applicant.id and id == program.id and may_enter and exact > max_score
+      else => false
+    }
   }
 
-  // A lost result or a misspelled exam is still a mistake, though it couldn't save this choice.
+  eligible = meets_requirements(applicant, absent, program)
+
+  // The order of these steps decides which of a choice's mistakes is reported.
+  var sum: Score = 0
   for exam, weight in program.weights {
-    if weight > 0 and not results.has(exam) and not absent.has(exam) { fail :missing_result(exam) }
+    invariant every name, its_weight in program.weights {
+      _rest.has(name) or its_weight == 0 or not is_unknown(applicant, program, name)
+    }
+
+    if weight == 0 { continue }
+    points = needed_result(applicant, absent, program, exam) else continue
+    if not eligible { continue }
+    sum = add_points(sum, weight, points) else fail :score_too_large(applicant.id, program.id)
   }
 
-  for exam, _ in program.minimum_results {
-    if not results.has(exam) and not absent.has(exam) { fail :missing_result(exam) }
+  if not eligible {
+    // A lost result or a misspelled exam is still a mistake, though it couldn't save this choice.
+    for exam, _ in program.minimum_results { _ = needed_result(applicant, absent, program, exam) }
+    return none
   }
 
-  none
+  bonus = if is_first { program.first_choice_bonus } else { 0 }
+  add_points(sum, 1, bonus) else fail :score_too_large(applicant.id, program.id)
 }
 
-fn weighted_score(weights: ByExam, results: ByExam) -> Score fails ScoreProblem {
-  // **Exact scores.** A score is the exact weighted sum. It's refused only if a result is missing
-  // or the sum doesn't fit.
-  claim if succeeds { result == exact_score(weights, results) }
-  claim succeeds
-    == (has_needed_results(weights, results) and exact_score(weights, results) <= max_score)
-  claim if fails :missing_result(exam) { lacks_result(weights, results, exam) }
-  claim if fails :too_large { exact_score(weights, results) > max_score }
-
-  var total: Score = 0
-  for exam, weight in weights {
-    if weight == 0 { continue }
-    points = results.get(exam) else fail :missing_result(exam)
-    part = weight.checked_mul(points) else fail :too_large
-    if part > max_score - total { fail :too_large }
-    total += part
+// Returns the applicant's result in an exam that the program needs, or none if they were absent.
+fn needed_result(applicant: Applicant, absent: Set<Text>, program: Program, exam: Text) -> Whole?
+    fails Problem {
+  points = applicant.results.get(exam)
+  if points is none and not absent.has(exam) {
+    fail :missing_result(applicant.id, program.id, exam)
   }
 
-  total
+  points
+}
+
+// Returns `sum + weight * points`, or none if that's above the limit on a score.
+fn add_points(sum: Score, weight: Whole, points: Whole) -> Score? {
+  part = try weight.checked_mul(points)
+  if part > max_score - sum { none } else { sum + part }
 }
 
 // The rest of this file states the same rules in terms that claims can use.
@@ -130,15 +126,6 @@ pub spec fn is_index_of(programs: [Program], positions: Map<Text, Size>) -> Bool
 // The sum of each weight times its result, in arithmetic that has no limit.
 pub spec fn exact_score(weights: ByExam, results: ByExam) -> Int {
   weights.entry_list().sum(weight => weight.value * (results.get(weight.key) else 0))
-}
-
-// An exam whose weight is 0 can't change the score, so it needs no result.
-spec fn has_needed_results(weights: ByExam, results: ByExam) -> Bool {
-  every exam, weight in weights { weight == 0 or results.has(exam) }
-}
-
-spec fn lacks_result(weights: ByExam, results: ByExam, exam: Text) -> Bool {
-  (weights.get(exam) else 0) > 0 and not results.has(exam)
 }
 
 pub spec fn is_eligible_for(applicant: Applicant, programs: [Program], id: Text) -> Bool {

@@ -3,6 +3,11 @@ import ./samples { applicant, program, strict_law }
 
 fn by_exam(math: Whole, essay: Whole) -> ByExam { Map.of_pairs([("math", math), ("essay", essay)]) }
 
+fn weighted_score(weights: ByExam, results: ByExam) -> Score? {
+  ann = Applicant { id: "ann", results, choices: ["law"] }
+  score_choice(ann, Set(), Program { id: "law", capacity: 1, weights }, is_first: true)
+}
+
 test "each result counts as many times as its weight" {
   expect weighted_score(by_exam(3, 1), by_exam(80, 50)) == 290
   expect weighted_score(by_exam(1, 3), by_exam(80, 50)) == 230
@@ -12,7 +17,7 @@ test "each result counts as many times as its weight" {
 test "only an exam that has weight needs a result" {
   results: ByExam = Map.of_pairs([("math", 80), ("art", 99)])
   expect weighted_score(by_exam(2, 0), results) == 160
-  expect weighted_score(by_exam(2, 1), results) fails :missing_result("essay")
+  expect weighted_score(by_exam(2, 1), results) fails :missing_result("ann", "law", "essay")
 }
 
 test "scores that a float would confuse stay apart" {
@@ -21,13 +26,16 @@ test "scores that a float would confuse stay apart" {
 
 test "a score that doesn't fit is refused" {
   expect weighted_score(by_exam(1, 1), by_exam(max_score - 1, 1)) == max_score
-  expect weighted_score(by_exam(1, 1), by_exam(max_score, 1)) fails :too_large
-  expect weighted_score(by_exam(1 << 32, 0), by_exam(1 << 32, 0)) fails :too_large
+  expect weighted_score(by_exam(1, 1), by_exam(max_score, 1)) fails :score_too_large("ann", "law")
+  expect weighted_score(by_exam(1 << 32, 0), by_exam(1 << 32, 0)) fails :score_too_large(
+    "ann",
+    "law",
+  )
 }
 
 fn score_at_law(results: List<(Text, Whole)>, absent: List<Text> = []) -> Score? {
   ann = Applicant { id: "ann", results: Map.of_pairs(results), choices: ["law"], absent }
-  score_if_eligible(ann, Set.of(absent), strict_law(), bonus: 0)
+  score_choice(ann, Set.of(absent), strict_law(), is_first: true)
 }
 
 test "a minimum result has to be reached, and adds nothing to the score" {
@@ -43,14 +51,26 @@ test "an absence only matters if the exam is weighted above 0 or has a minimum, 
 }
 
 test "only an eligible choice can have too large a score" {
-  expect score_at_law([("essay", max_score), ("english", 50), ("interview", 0)]) fails :too_large
+  expect score_at_law([
+    ("essay", max_score),
+    ("english", 50),
+    ("interview", 0),
+  ]) fails :score_too_large("ann", "law")
   expect score_at_law([("essay", max_score), ("english", 49), ("interview", 0)]) is none
 }
 
 test "a needed exam has to be accounted for, even if the choice is ineligible anyway" {
-  expect score_at_law([("essay", 70), ("english", 50)]) fails :missing_result("interview")
-  expect score_at_law([("english", 49), ("interview", 0)]) fails :missing_result("essay")
-  expect score_at_law([], absent: ["essay"]) fails :missing_result("english")
+  expect score_at_law([("essay", 70), ("english", 50)]) fails :missing_result(
+    "ann",
+    "law",
+    "interview",
+  )
+  expect score_at_law([("english", 49), ("interview", 0)]) fails :missing_result(
+    "ann",
+    "law",
+    "essay",
+  )
+  expect score_at_law([], absent: ["essay"]) fails :missing_result("ann", "law", "english")
 }
 
 fn with_bonus(take given: Program, first_choice_bonus: Whole) -> Program {
