@@ -41,12 +41,12 @@ pub fn meets_requirements(applicant: Applicant, absent: Set<Text>, program: Prog
   proved require every exam in applicant.absent { not applicant.results.has(exam) }
   claim result == is_eligible(applicant, program)
 
-  missed_weighted =
-    not absent.is_empty() and program.weights.any((exam, weight) => weight > 0 and absent.has(exam))
-  not missed_weighted
-    and program.minimum_results.all(
-      (exam, minimum) => applicant.results.get(exam) is some(points) and points >= minimum
-    )
+  for exam, minimum in program.minimum_results {
+    points = applicant.results.get(exam) else return false
+    if points < minimum { return false }
+  }
+
+  absent.is_empty() or program.weights.all((exam, weight) => weight == 0 or not absent.has(exam))
 }
 
 // Whether a program needs this exam, and the applicant was absent from it or is below its minimum.

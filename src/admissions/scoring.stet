@@ -22,6 +22,7 @@ pub fn scored_choices(
 
   absent = Set.of(applicant.absent)
   var chosen = Set<Size>(), choices = List<Application>(), has_eligible_choice = false
+  choices.reserve(applicant.choices.size)
   for rank, id in applicant.choices {
     // This only makes the proof quicker.
     invariant every at in chosen {
