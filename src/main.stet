@@ -10,7 +10,7 @@ import cli
 import io
 import json { Json }
 import system
-import ./refusal { Refusal }
+import ./bad_json { BadJson }
 
 // Finds admission cutoffs that never separate applicants with equal scores.
 type Command =
@@ -41,7 +41,7 @@ data RoundFile is Json { programs: List<Program>, applicants: List<Applicant> }
 
 fn decode_round(source: [u8]) -> RoundFile {
   // A field that we don't know may be a rule that the file's author expects us to apply.
-  json.decode_strict<RoundFile>(source) catch e { fail Refusal(source, e) }
+  json.decode_strict<RoundFile>(source) catch e { fail BadJson(source, e) }
 }
 
 fn read_round(file: cli.FileOrDash) -> Round {
