@@ -9,8 +9,8 @@ import admissions {
 import cli
 import io
 import json { Json }
-import system
 import ./bad_json { BadJson }
+import ./failure { Failure }
 
 // Finds admission cutoffs that never separate applicants with equal scores.
 type Command =
@@ -31,31 +31,29 @@ Command is cli.Cli
 PlaceOptions is cli.Cli { ties as "--ties" }
 ExplainOptions is cli.Cli { ties as "--ties", applicant as "--applicant ID" }
 
-data UnknownApplicant { id: Text }
-
-UnknownApplicant is Shown {
-  fn text(self) -> Text { "there's no applicant \"{@id}\" in this round" }
-}
-
 data RoundFile is Json { programs: List<Program>, applicants: List<Applicant> }
 
-fn decode_round(source: [u8]) -> RoundFile {
+fn read_file(file: cli.FileOrDash) -> List<u8> fails Failure {
+  io.reader_or_stdin(file.path()).read_all() catch e { fail :unreadable_file(e) }
+}
+
+fn decode_round(source: [u8]) -> RoundFile fails Failure {
   // A field that we don't know may be a rule that the file's author expects us to apply.
-  json.decode_strict<RoundFile>(source) catch e { fail BadJson(source, e) }
+  json.decode_strict<RoundFile>(source) catch e { fail :bad_json(BadJson(source, e)) }
 }
 
-fn read_round(file: cli.FileOrDash) -> Round {
-  given = decode_round(io.reader_or_stdin(file.path()).read_all())
-  Round(given.programs, given.applicants)
+fn read_round(file: cli.FileOrDash) -> Round fails Failure {
+  given = decode_round(read_file(file))
+  Round(given.programs, given.applicants) catch problem { fail :bad_round(problem) }
 }
 
-fn explanation(round: Round, options: ExplainOptions) -> Explanation {
+fn explanation(round: Round, options: ExplainOptions) -> Explanation fails Failure {
   id = options.applicant else return explain(round, options.ties)
-  reasons = explain_applicant(round, options.ties, id) else fail UnknownApplicant { id }
+  reasons = explain_applicant(round, options.ties, id) else fail :unknown_applicant(id)
   Explanation { ties: options.ties, applicants: [reasons] }
 }
 
-fn answer(command: Command) -> Text {
+fn answer(command: Command) -> Text fails Failure {
   match command {
     :place(file, options) => json.encode(place(read_round(file), options.ties))
     :compare(file) => json.encode(compare(read_round(file)))
@@ -63,30 +61,25 @@ fn answer(command: Command) -> Text {
   }
 }
 
-fn report(exit_code: u8, message: Str) -> u8 {
-  // `unquoted_line` escapes every control character but a tab.
-  io.report(exit_code, "cutoffs: {system.unquoted_line(message.replace("\t", `\x09`))}")
+// Prints all that a run has for standard output.
+fn print(output: Str) fails Failure {
+  io.write_stdout(output) catch e { fail :lost_output(e) }
 }
 
-// Prints all that a run has for standard output, and returns the exit code.
-fn print(output: Str) -> u8 {
-  io.write_stdout(output) catch e { return report(3, "the output is incomplete: {e}") }
-  0
+fn run() fails Failure {
+  // The policy decides who gets in, so a second one mustn't quietly replace the first.
+  command = cli.read<Command>("cutoffs", reject_repeats: true, prints_help: false) catch e {
+    if e.reason is not :help { fail :wrong_arguments(e) }
+    return print(e.help.map(line => "{line}\n").join(""))
+  }
+
+  print(json.pretty(answer(command)) + "\n")
 }
 
 fn main() -> u8 {
   // The Console can't report a lost write, so the program would exit with 101 in place of 3.
   claim Console.print never called and Console.line never called
 
-  // The policy decides who gets in, so a second one mustn't quietly replace the first.
-  command = cli.read<Command>("cutoffs", reject_repeats: true, prints_help: false) catch e {
-    if e.reason is :help { return print(e.help.map(line => "{line}\n").join("")) }
-    return cli.report(e)
-  }
-
-  output = answer(command) catch e {
-    return report(if e is io.Error(_) or e is UnknownApplicant(_) { 2 } else { 1 }, "{e}")
-  }
-
-  print(json.pretty(output) + "\n")
+  run() catch failure { return failure.report() }
+  0
 }
