@@ -1,11 +1,9 @@
 #!/bin/sh
-# Adds the library to a new project, as an admissions site would, and calls it from there.
+# Checks that a site can use the library's types and calls, and gets the right answers.
 set -eu
 
-library=$(cd "$(dirname "$0")/.." && pwd)
-stet new site tool empty
+sh "$(dirname "$0")/helpers/new_site.sh"
 cd site
-stet add "$library" uni/admissions
 
 cat > src/main.stet <<'END'
 import json
@@ -15,7 +13,7 @@ fn applicant(id: Str, choice: Str) -> Applicant {
   Applicant { id, results: Map.of_pairs([("essay", 70)]), choices: [choice] }
 }
 
-fn explain(problem: Problem) -> Text {
+fn advice_for(problem: Problem) -> Text {
   if problem is :unknown_program(who, _) { "ask {who} to choose again" } else { "{problem}" }
 }
 
@@ -31,7 +29,7 @@ fn main() {
 
   gain: Gain = admissions.compare(round).gains[1]
   Console.print(json.encode(gain))
-  _ = Round([law], [applicant("cy", "art")]) catch problem { Console.print(explain(problem)) }
+  _ = Round([law], [applicant("cy", "art")]) catch problem { Console.print(advice_for(problem)) }
 
   strict = Program { ..law, minimum_score: 100, minimum_results: Map.of_pairs([("oral", 5)]) }
   missed = Round([strict], [Applicant { ..applicant("di", "law"), absent: ["oral"] }])

@@ -1,5 +1,5 @@
 #!/usr/bin/env python3
-"""Builds README.md's way of reading a round in a new project, and checks what that refuses."""
+"""Checks that a site that reads a round as README.md says refuses the same ones as the command."""
 import json
 import os
 import pathlib
@@ -21,8 +21,7 @@ def build_site():
     readers = [code for code in shown if "fn read_round" in code]
     assert len(readers) == 1, "README.md doesn't show how to read a round"
 
-    subprocess.run(["stet", "new", "site", "tool", "empty"], check=True)
-    subprocess.run(["stet", "add", LIBRARY, "uni/admissions"], cwd="site", check=True)
+    subprocess.run(["sh", LIBRARY / "test/helpers/new_site.sh"], check=True)
     pathlib.Path("site/src/main.stet").write_text("import io\n" + readers[0] + MAIN)
     subprocess.run(["stet", "build"], cwd="site", check=True)
 

@@ -1,12 +1,11 @@
 #!/bin/sh
-# Adds the library to a new project, as README.md says, and proves and releases that project. The
+# Checks that a site can be proved and released, whichever of the library's calls it uses. The
 # library's proofs are made again there, so passing in this project isn't enough.
 set -eu
 
 library=$(cd "$(dirname "$0")/.." && pwd)
-stet new site tool empty
+sh "$library/test/helpers/new_site.sh"
 cd site
-stet add "$library" uni/admissions
 
 # Releases src/main.stet, with no proof that an earlier program saved, and runs it.
 release_and_run() {
@@ -23,7 +22,7 @@ use_of() {
     compare) echo 'admissions.compare(round).gains.map(gain => gain.applicant)' ;;
     explain) echo 'admissions.explain(round, :reject).applicants[1].choices' ;;
     explain_applicant) echo 'admissions.explain_applicant(round, :reject, "bo")?.choices' ;;
-    *) echo "add $1 to test/release.sh" >&2; exit 1 ;;
+    *) echo "add $1 to test/site_is_released.sh" >&2; exit 1 ;;
   esac
 }
 
