@@ -94,45 +94,60 @@ def fits(scores, ties, capacity):
     return ties == "admit" and len(scores) - scores.count(min(scores)) < capacity
 
 
-def assess(applicant, program):
-    """Returns an applicant's weighted sum at a program, or None if they're ineligible, and their unmet exams."""
+def unmet_exams(applicant, program):
     results, absent = applicant["results"], set(applicant.get("absent", []))
     minimums = program.get("minimum_results", {})
-    weights = {exam: weight for exam, weight in program["weights"].items() if weight > 0}
-    unmet = [
+    weighted = [exam for exam, weight in program["weights"].items() if weight > 0]
+    return [
         {"exam": exam, "result": results.get(exam), "minimum": minimums.get(exam, 0)}
-        for exam in sorted({*weights, *minimums})
+        for exam in sorted({*weighted, *minimums})
         if exam in absent or results[exam] < minimums.get(exam, 0)
     ]
-    return None if unmet else sum(weight * results[exam] for exam, weight in weights.items()), unmet
 
 
-def add_bonus(applicant, programs, assessed):
-    eligible = [name for name in applicant["choices"] if assessed[applicant["id"], name][0] is not None]
-    for name in eligible[:1]:
-        score, unmet = assessed[applicant["id"], name]
-        assessed[applicant["id"], name] = score + programs[name].get("first_choice_bonus", 0), unmet
+def assess(applicant, programs):
+    """Returns (program id, score, unmet exams) for each choice. An ineligible one scores None."""
+    results, assessed, is_first = applicant["results"], [], True
+    for name in applicant["choices"]:
+        program = programs[name]
+        unmet, score = unmet_exams(applicant, program), None
+        if not unmet:
+            weighted = sum(weight * results[exam] for exam, weight in program["weights"].items() if weight > 0)
+            score = weighted + (program.get("first_choice_bonus", 0) if is_first else 0)
+            is_first = False
+        assessed.append((name, score, unmet))
+    return assessed
 
 
-def check_outcome(given, assessed, ties, outcome):
-    """Returns the best score that each program turned away, or -1."""
+def scores_turned_away(assessed, outcome):
+    """Returns each program's scores from those who ranked it above their offer, or got none."""
+    turned_away = {intake["program"]: [] for intake in outcome["programs"]}
+    for choices, placed in zip(assessed, outcome["placements"]):
+        missed = choices[:placed["offer"]["choice"] - 1] if placed["offer"] else choices
+        for name, score, _ in missed:
+            if score is not None:
+                turned_away[name].append(score)
+    return turned_away
+
+
+def check_placements(given, assessed, outcome):
     cutoffs = {intake["program"]: intake["cutoff"] for intake in outcome["programs"]}
-    admitted = {name: [] for name in cutoffs}
-    turned_away = {name: [] for name in cutoffs}
     placements = []
-    for applicant in given["applicants"]:
-        offer = None
-        for choice, name in enumerate(applicant["choices"], 1):
-            score, _ = assessed[applicant["id"], name]
-            if score is None:
-                continue
-            if score >= cutoffs[name]:
-                offer = {"program": name, "choice": choice, "score": score}
-                admitted[name].append(score)
-                break
-            turned_away[name].append(score)
-        placements.append({"applicant": applicant["id"], "offer": offer})
+    for applicant, choices in zip(given["applicants"], assessed):
+        offers = (
+            {"program": name, "choice": choice, "score": score}
+            for choice, (name, score, _) in enumerate(choices, 1)
+            if score is not None and score >= cutoffs[name]
+        )
+        placements.append({"applicant": applicant["id"], "offer": next(offers, None)})
     assert outcome["placements"] == placements
+
+
+def check_intakes(given, turned_away, ties, outcome):
+    admitted = {program["id"]: [] for program in given["programs"]}
+    for placed in outcome["placements"]:
+        if placed["offer"]:
+            admitted[placed["offer"]["program"]].append(placed["offer"]["score"])
 
     intakes = []
     for program in given["programs"]:
@@ -152,18 +167,17 @@ def check_outcome(given, assessed, ties, outcome):
             "over_capacity": max(len(scores) - capacity, 0),
         })
     assert outcome["programs"] == intakes
-    return {name: max(scores, default=-1) for name, scores in turned_away.items()}
 
 
-def check_explanation(given, assessed, outcome, best_refused, explanation):
+def check_explanation(given, assessed, turned_away, outcome, explanation):
+    best_refused = {name: max(scores, default=-1) for name, scores in turned_away.items()}
     minimums = {program["id"]: program.get("minimum_score", 0) for program in given["programs"]}
     intakes = {intake["program"]: intake for intake in outcome["programs"]}
     assert explanation["ties"] == outcome["ties"]
     assert len(explanation["applicants"]) == len(given["applicants"])
-    for applicant, placed, entry in zip(given["applicants"], outcome["placements"], explanation["applicants"]):
+    for scored, placed, entry in zip(assessed, outcome["placements"], explanation["applicants"]):
         offer, choices = placed["offer"], []
-        for choice, name in enumerate(applicant["choices"], 1):
-            score, unmet = assessed[applicant["id"], name]
+        for choice, (name, score, unmet) in enumerate(scored, 1):
             if offer and offer["program"] == name:
                 status = "offered"
             elif offer and offer["choice"] < choice:
@@ -184,28 +198,11 @@ def check_explanation(given, assessed, outcome, best_refused, explanation):
                 "status": status,
                 "unmet": unmet,
             })
-        assert entry == {"applicant": applicant["id"], "choices": choices}, applicant["id"]
+        assert entry == {"applicant": placed["applicant"], "choices": choices}, placed["applicant"]
 
 
-for make_round in [national_round, selective_round, bonus_round, many_exams, one_huge_tie, long_chain]:
-    print(make_round.__name__)
-    given = make_round()
-    with open("round.json", "w") as file:
-        json.dump(given, file)
-    rejecting = run("place", "round.json", "--ties", "reject")
-    admitting = run("place", "round.json", "--ties", "admit")
-    programs = {program["id"]: program for program in given["programs"]}
-    assessed = {
-        (applicant["id"], name): assess(applicant, programs[name])
-        for applicant in given["applicants"]
-        for name in applicant["choices"]
-    }
-    for applicant in given["applicants"]:
-        add_bonus(applicant, programs, assessed)
-    for ties, outcome in [("reject", rejecting), ("admit", admitting)]:
-        best_refused = check_outcome(given, assessed, ties, outcome)
-        check_explanation(given, assessed, outcome, best_refused, run("explain", "round.json", "--ties", ties))
-    assert run("compare", "round.json") == {
+def check_comparison(rejecting, admitting, comparison):
+    assert comparison == {
         "gains": [
             {"applicant": old["applicant"], "if_rejected": old["offer"], "if_admitted": new["offer"]}
             for old, new in zip(rejecting["placements"], admitting["placements"])
@@ -214,3 +211,27 @@ for make_round in [national_round, selective_round, bonus_round, many_exams, one
         "programs_if_rejected": rejecting["programs"],
         "programs_if_admitted": admitting["programs"],
     }
+
+
+def check_round(given):
+    """Runs every command on a round, under both policies."""
+    with open("round.json", "w") as file:
+        json.dump(given, file)
+    programs = {program["id"]: program for program in given["programs"]}
+    assessed = [assess(applicant, programs) for applicant in given["applicants"]]
+    outcomes = {ties: run("place", "round.json", "--ties", ties) for ties in ["reject", "admit"]}
+    for ties, outcome in outcomes.items():
+        check_placements(given, assessed, outcome)
+        turned_away = scores_turned_away(assessed, outcome)
+        check_intakes(given, turned_away, ties, outcome)
+        check_explanation(given, assessed, turned_away, outcome, run("explain", "round.json", "--ties", ties))
+    check_comparison(outcomes["reject"], outcomes["admit"], run("compare", "round.json"))
+
+
+def main():
+    for make_round in [national_round, selective_round, bonus_round, many_exams, one_huge_tie, long_chain]:
+        print(make_round.__name__)
+        check_round(make_round())
+
+
+main()
