@@ -15,7 +15,7 @@ expect_exit() {
 }
 
 expect_text() {
-  grep -qF -- "$2" "$1" || { echo "expected '$2' in $1, but got: $(cat "$1")"; exit 1; }
+  grep -qF -- "$2" "$1" || { echo "expected '$2' in $1, but got: $(cat "$1")" >&2; exit 1; }
 }
 
 cp "$(dirname "$0")/../examples/round.json" .
@@ -42,12 +42,6 @@ for id in '' '-x' 'zoë'; do
   diff /dev/null out
 done
 
-if [ -w /dev/full ]; then
-  expect_exit 3 "$PROGRAM" explain round.json --ties reject > /dev/full
-  expect_exit 3 "$PROGRAM" place round.json --ties reject > /dev/full
-  expect_text err 'the output is incomplete'
-fi
-
 expect_exit 0 "$PROGRAM" --help > out
 diff /dev/null err
 diff - out <<'END'
@@ -68,14 +62,21 @@ print the cutoffs and placements
   -h, --help
 END
 
-# Any way of asking for any command's help exits with 3 if the help is lost.
+# Runs the program with a full disk for its output.
+expect_output_lost() {
+  expect_exit 3 "$PROGRAM" "$@" > /dev/full
+  expect_text err 'the output is incomplete'
+}
+
+# A lost answer exits with 3, and so does any command's lost help, however it's asked for.
 if [ -w /dev/full ]; then
+  expect_output_lost explain round.json --ties reject
+  expect_output_lost place round.json --ties reject
   for command in '' $("$PROGRAM" --help | sed -n 's/^  \([a-z][a-z]*\) .*/\1/p'); do
     for arguments in "$command --help" "$command -h" "help $command"; do
       expect_exit 0 "$PROGRAM" $arguments > out
       expect_text out "usage: cutoffs $command"
-      expect_exit 3 "$PROGRAM" $arguments > /dev/full
-      expect_text err 'the output is incomplete'
+      expect_output_lost $arguments
     done
   done
 fi
