@@ -3,6 +3,7 @@
 
 An argument sets the number of applicants in each round.
 """
+import gc
 import json
 import os
 import random
@@ -229,6 +230,8 @@ def check_round(given):
 
 
 def main():
+    # Nothing here makes a cycle, and looking for one among millions of objects nearly doubles the time.
+    gc.disable()
     for make_round in [national_round, selective_round, bonus_round, many_exams, one_huge_tie, long_chain]:
         print(make_round.__name__)
         check_round(make_round())
