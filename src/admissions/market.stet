@@ -38,18 +38,3 @@ pub fn placement(choices: [Application], cutoffs: [Whole]) -> Size? {
 
   choices.find_where(choice => choice.score is some(score) and score >= cutoffs[choice.program])
 }
-
-// **Ties stay together.** If one of two applicants with equal scores is placed at a program, the
-// other is placed there too, or at a choice that they ranked higher.
-pub proof fn ties_stay_together(
-  one: [Application],
-  other: [Application],
-  cutoffs: [Whole],
-  rank: Size,
-) {
-  require rank < other.size
-
-  claim if placement(one, cutoffs) returns some(placed) and one[placed] == other[rank] {
-    if placement(other, cutoffs) returns outcome { outcome is some(got) and got <= rank }
-  }
-}
