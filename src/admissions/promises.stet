@@ -6,7 +6,9 @@ import ./explanation { explain }
 import ./input { Applicant, Program }
 import ./market { Seat }
 import ./numbers { Score, Whole }
-import ./outcome { Placement, is_placed_by, place, scores_offered, turned_away, was_turned_away }
+import ./outcome {
+  Placement, is_everyone_placed_by, place, scores_offered, turned_away, was_turned_away,
+}
 import ./requirements { Unmet, has_no_unknown_exam, is_eligible, lists_unmet }
 import ./round { Round }
 import ./scoring { exact_score, is_eligible_for, score_at }

@@ -1,6 +1,13 @@
 // Why the published outcome keeps its claims. None of this is built.
 part of outcome
 
+// Whether everyone in a round is listed, in order, and placed by these cutoffs.
+pub spec fn is_everyone_placed_by(round: Round, placements: [Placement], cutoffs: [Whole]) -> Bool {
+  placements.size == round.applicants.size and every at, placed in placements {
+    is_placed_by(placed, round.applicants[at], round.market.choices[at], cutoffs)
+  }
+}
+
 // If a cutoff is above its minimum and nobody was turned away just below it, then one point less
 // would seat everyone as before, and so it wasn't the lowest.
 proof fn cutoff_is_needed(
@@ -11,12 +18,7 @@ proof fn cutoff_is_needed(
   program: Int,
 ) {
   require is_feasible(round.market, ties, cutoffs), is_lower_bound(round.market, ties, cutoffs)
-  require 0 <= program < cutoffs.size,
-    cutoffs.size <= 1 << 48,
-    placements.size == round.applicants.size
-  require every at, placed in placements {
-    is_placed_by(placed, round.applicants[at], round.market.choices[at], cutoffs)
-  }
+  require 0 <= program < cutoffs.size, is_everyone_placed_by(round, placements, cutoffs)
 
   spec minimum = round.market.minimum_scores[program]
   claim cutoffs[program] == minimum

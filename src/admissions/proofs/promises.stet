@@ -21,10 +21,7 @@ proof fn offers_match_seats(
   placements: [Placement],
   program: Size,
 ) {
-  require program < round.programs.size, placements.size == round.applicants.size
-  require every at, placed in placements {
-    is_placed_by(placed, round.applicants[at], round.market.choices[at], cutoffs)
-  }
+  require program < round.programs.size, is_everyone_placed_by(round, placements, cutoffs)
 
   spec seats = seats_under(round.market, cutoffs)
   spec scores = scores_offered(placements, round.programs[program].id)
@@ -59,10 +56,7 @@ proof fn next_group_overflows(
 ) {
   require is_feasible(round.market, ties, cutoffs), is_lower_bound(round.market, ties, cutoffs)
   require program < cutoffs.size, cutoffs[program] > round.market.minimum_scores[program]
-  require placements.size == round.applicants.size
-  require every at, placed in placements {
-    is_placed_by(placed, round.applicants[at], round.market.choices[at], cutoffs)
-  }
+  require is_everyone_placed_by(round, placements, cutoffs)
 
   spec seats = seats_under(round.market, cutoffs)
   spec score = cutoffs[program] - 1
