@@ -24,34 +24,34 @@ type Search {
 }
 
 // Returns a cutoff for each program.
-pub fn lowest_cutoffs(market: Market, policy: Policy) -> List<Whole> {
+pub fn lowest_cutoffs(market: Market, ties: Policy) -> List<Whole> {
   // **Minimums and capacity.** No cutoff is below its minimum score. Only a final tie ever
   // overflows a program, and only under `admit`.
-  claim is_feasible(market, policy, result)
+  claim is_feasible(market, ties, result)
 
   // **Lowest cutoffs.** No other cutoffs that fit are lower, at any program.
-  claim is_lower_bound(market, policy, result)
+  claim is_lower_bound(market, ties, result)
   claim terminates
 
   var search = Search.new(market)
   while search.waiting.pop() is some(applicant) {
     invariant search.is_sound(market, search.waiting)
-    invariant every at, pool in search.pools { is_settled(pool, policy, market.capacities[at]) }
+    invariant every at, pool in search.pools { is_settled(pool, ties, market.capacities[at]) }
 
     // No cutoff ever overshoots, so the first ones that fit are the lowest.
-    invariant is_lower_bound(market, policy, search.cutoffs)
+    invariant is_lower_bound(market, ties, search.cutoffs)
     decreases (headroom(search.cutoffs), search.waiting.size)
 
     program = search.apply(market, applicant) else continue
-    search.make_room(market, policy, program)
+    search.make_room(market, ties, program)
   }
 
   // Nobody is waiting now, so everyone is held where these cutoffs place them.
   prove search.seats == seats_under(market, search.cutoffs)
   prove every at, capacity in market.capacities {
-    is_within_capacity(search.seats, policy, at, capacity)
+    is_within_capacity(search.seats, ties, at, capacity)
   } by {
-    settled_is_within_capacity(search.pools[at], search.seats, policy, at, capacity)
+    settled_is_within_capacity(search.pools[at], search.seats, ties, at, capacity)
   }
 
   search.cutoffs
@@ -102,21 +102,21 @@ fn Search.apply(edit self, market: Market, applicant: Size) -> Size? {
 }
 
 // Turns away a program's lowest tied groups until it has room for the last one.
-fn Search.make_room(edit self, market: Market, policy: Policy, program: Size) {
+fn Search.make_room(edit self, market: Market, ties: Policy, program: Size) {
   proved require @is_sound(market, @waiting) and program < @pools.size
   claim @is_sound(market, @waiting)
-  proved require is_lower_bound(market, policy, @cutoffs)
-  claim is_lower_bound(market, policy, @cutoffs)
+  proved require is_lower_bound(market, ties, @cutoffs)
+  claim is_lower_bound(market, ties, @cutoffs)
   claim headroom(@cutoffs) < headroom(old @cutoffs) or identical(self, old self)
-  claim is_settled(@pools[program], policy, market.capacities[program])
+  claim is_settled(@pools[program], ties, market.capacities[program])
   claim every at, pool in @pools { at == program or identical(pool, (old @pools)[at]) }
 
   while @pools[program].last_tie() is some(tie) {
     decreases headroom(@cutoffs)
 
     ahead = @pools[program].size - tie.size
-    if has_room(policy, market.capacities[program], ahead, tie.size) { return }
-    proof raising_is_forced(self, market, policy, program, tie)
+    if has_room(ties, market.capacities[program], ahead, tie.size) { return }
+    proof raising_is_forced(self, market, ties, program, tie)
     @turn_away(market, program, tie.score)
   }
 }

@@ -37,10 +37,10 @@ test "a cutoff can rise above the highest possible score" {
 
 test "a cutoff is the greater of the minimum score and what the capacity needs" {
   market = one_program(1, [70, 90])
-  policy = each(Policy.all)
-  expect lowest_cutoffs(Market { ..market, minimum_scores: [70] }, policy) == [71]
-  expect lowest_cutoffs(Market { ..market, minimum_scores: [72] }, policy) == [72]
-  expect lowest_cutoffs(Market { ..market, minimum_scores: [99] }, policy) == [99]
+  ties = each(Policy.all)
+  expect lowest_cutoffs(Market { ..market, minimum_scores: [70] }, ties) == [71]
+  expect lowest_cutoffs(Market { ..market, minimum_scores: [72] }, ties) == [72]
+  expect lowest_cutoffs(Market { ..market, minimum_scores: [99] }, ties) == [99]
 }
 
 test "choices with no score make no tie, take no place and move no cutoff" {
@@ -73,9 +73,9 @@ fn model_intake(market: Market, cutoffs: [Whole], program: Int) -> List<Score> {
     .filter_map(choice => choice.score)
 }
 
-fn model_overflows(intake: [Score], policy: Policy, capacity: Int) -> Bool {
+fn model_overflows(intake: [Score], ties: Policy, capacity: Int) -> Bool {
   if intake.size <= capacity { return false }
-  policy is :reject or intake.count(score => score != intake.min()) >= capacity
+  ties is :reject or intake.count(score => score != intake.min()) >= capacity
 }
 
 type Small = Int where 0 <= it <= 3
@@ -85,21 +85,19 @@ test "the cutoffs are the lowest of all that fit, in a small world" (
   capacities: [Small; 3],
   minimums: [Small; 3],
   lists: List<List<(OneOfThree, Small?)>>,
-  policy: Policy,
+  ties: Policy,
 ) {
   open = market_of(
     capacities.map(capacity => capacity),
     lists.map(list => list.map(((program, score)) => (program, score))),
   )
   market = each(open, Market { ..open, minimum_scores: minimums.map(minimum => minimum) })
-  found = lowest_cutoffs(market, policy)
+  found = lowest_cutoffs(market, ties)
   var is_among_those_that_fit = false
   for n in 0..125 {
     cutoffs: List<Whole> = [n % 5, n / 5 % 5, n / 25]
     if [0, 1, 2].any(p => cutoffs[p] < market.minimum_scores[p]) { continue }
-    if [0, 1, 2].any(
-      p => model_overflows(model_intake(market, cutoffs, p), policy, capacities[p])
-    ) {
+    if [0, 1, 2].any(p => model_overflows(model_intake(market, cutoffs, p), ties, capacities[p])) {
       continue
     }
 
@@ -111,14 +109,14 @@ test "the cutoffs are the lowest of all that fit, in a small world" (
 }
 
 // Raises each cutoff by one point at a time, while it's below its minimum or its program overflows.
-fn model_cutoffs(market: Market, policy: Policy) -> List<Whole> {
+fn model_cutoffs(market: Market, ties: Policy) -> List<Whole> {
   var cutoffs: List<Whole> = List.filled(market.capacities.size, 0)
   loop {
     before = copy cutoffs
     for program, capacity in market.capacities {
       intake = model_intake(market, before, program)
       is_too_low = before[program] < market.minimum_scores[program]
-      if is_too_low or model_overflows(intake, policy, capacity) { cutoffs[program] += 1 }
+      if is_too_low or model_overflows(intake, ties, capacity) { cutoffs[program] += 1 }
     }
 
     if cutoffs == before { return cutoffs }
@@ -135,6 +133,6 @@ test "a crowded round matches a model that raises cutoffs point by point" {
 
   open = market_of(capacities, lists)
   market = each(open, Market { ..open, minimum_scores: List.filled_by(8, _ => rng.below(27)) })
-  policy = each(Policy.all)
-  expect lowest_cutoffs(market, policy) == model_cutoffs(market, policy)
+  ties = each(Policy.all)
+  expect lowest_cutoffs(market, ties) == model_cutoffs(market, ties)
 }

@@ -8,8 +8,8 @@ pub type Policy =
   | admit   // admit the whole group, even if that exceeds the capacity
 
 // Whether a program can take a tied group, after the applicants who scored higher.
-pub fn has_room(policy: Policy, capacity: Whole, ahead: Size, tied: Size) -> Bool {
-  match policy {
+pub fn has_room(ties: Policy, capacity: Whole, ahead: Size, tied: Size) -> Bool {
+  match ties {
     :reject => ahead + tied <= capacity
     :admit => ahead < capacity
   }
@@ -32,13 +32,8 @@ pub spec fn admitted_above(seats: [Seat?], program: Int, score: Int) -> Int {
 
 // Under `reject`, a program never has more people than places. Under `admit`, nobody gets in if
 // those with higher scores have already filled it, so only its last tied group can overflow.
-pub spec fn is_within_capacity(
-  seats: [Seat?],
-  policy: Policy,
-  program: Int,
-  capacity: Int,
-) -> Bool {
-  match policy {
+pub spec fn is_within_capacity(seats: [Seat?], ties: Policy, program: Int, capacity: Int) -> Bool {
+  match ties {
     :reject => admitted(seats, program) <= capacity
     :admit => every held in seats {
       if held is some(choice) and choice.program == program {
@@ -50,16 +45,16 @@ pub spec fn is_within_capacity(
 
 // Whether these cutoffs are at least the minimum scores, and keep every program within what the
 // policy allows.
-pub spec fn is_feasible(market: Market, policy: Policy, cutoffs: [Whole]) -> Bool {
+pub spec fn is_feasible(market: Market, ties: Policy, cutoffs: [Whole]) -> Bool {
   is_at_most(market.minimum_scores, cutoffs) and every program, capacity in market.capacities {
-    is_within_capacity(seats_under(market, cutoffs), policy, program, capacity)
+    is_within_capacity(seats_under(market, cutoffs), ties, program, capacity)
   }
 }
 
 // Whether all feasible cutoffs are at least as high as these, at every program.
-pub spec fn is_lower_bound(market: Market, policy: Policy, cutoffs: [Whole]) -> Bool {
+pub spec fn is_lower_bound(market: Market, ties: Policy, cutoffs: [Whole]) -> Bool {
   cutoffs.size == market.capacities.size and every other: List<Whole> {
-    if is_feasible(market, policy, other) { is_at_most(cutoffs, other) }
+    if is_feasible(market, ties, other) { is_at_most(cutoffs, other) }
   }
 }
 

@@ -67,9 +67,9 @@ spec fn Search.is_sound(self, market: Market, waiting: [Size]) -> Bool {
 }
 
 // Whether a program has room for the last tied group in its pool.
-spec fn is_settled(pool: Pool, policy: Policy, capacity: Whole) -> Bool {
+spec fn is_settled(pool: Pool, ties: Policy, capacity: Whole) -> Bool {
   if pool.last_tie() is some(tie) {
-    pool.size >= tie.size and has_room(policy, capacity, pool.size - tie.size, tie.size)
+    pool.size >= tie.size and has_room(ties, capacity, pool.size - tie.size, tie.size)
   } else {
     true
   }
@@ -145,12 +145,12 @@ proof fn last_tie_is_lowest(pool: Pool, seats: [Seat?], program: Int) {
 proof fn settled_is_within_capacity(
   pool: Pool,
   seats: [Seat?],
-  policy: Policy,
+  ties: Policy,
   program: Int,
   capacity: Whole,
 ) {
-  require mirrors(pool, seats, program), is_settled(pool, policy, capacity)
-  claim is_within_capacity(seats, policy, program, capacity)
+  require mirrors(pool, seats, program), is_settled(pool, ties, capacity)
+  claim is_within_capacity(seats, ties, program, capacity)
 
   last_tie_is_lowest(pool, seats, program)
 }
@@ -167,18 +167,18 @@ spec fn headroom(cutoffs: [Whole]) -> Int {
 proof fn overflow_remains(
   search: Search,
   market: Market,
-  policy: Policy,
+  ties: Policy,
   program: Size,
   tie: LastTie,
   other: [Whole],
 ) {
   require search.is_sound(market, search.waiting), program < search.pools.size
   require search.pools[program].last_tie() == tie
-  require not is_settled(search.pools[program], policy, market.capacities[program])
+  require not is_settled(search.pools[program], ties, market.capacities[program])
   require is_at_most(search.cutoffs, other), other[program] <= tie.score
   claim not is_within_capacity(
     seats_under(market, other),
-    policy,
+    ties,
     program,
     market.capacities[program],
   )
@@ -194,21 +194,19 @@ proof fn overflow_remains(
 proof fn raising_is_forced(
   search: Search,
   market: Market,
-  policy: Policy,
+  ties: Policy,
   program: Size,
   tie: LastTie,
 ) {
   require search.is_sound(market, search.waiting), program < search.pools.size
   require search.pools[program].last_tie() == tie
-  require not is_settled(search.pools[program], policy, market.capacities[program])
-  require is_lower_bound(market, policy, search.cutoffs)
-  claim is_lower_bound(market, policy, search.cutoffs.with_item_at(program, tie.score + 1))
+  require not is_settled(search.pools[program], ties, market.capacities[program])
+  require is_lower_bound(market, ties, search.cutoffs)
+  claim is_lower_bound(market, ties, search.cutoffs.with_item_at(program, tie.score + 1))
 
   prove every other: List<Whole> {
-    if is_feasible(market, policy, other) { other[program] > tie.score }
+    if is_feasible(market, ties, other) { other[program] > tie.score }
   } by {
-    if other[program] <= tie.score {
-      overflow_remains(search, market, policy, program, tie, other)
-    }
+    if other[program] <= tie.score { overflow_remains(search, market, ties, program, tie, other) }
   }
 }
