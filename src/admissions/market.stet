@@ -25,7 +25,7 @@ pub spec fn meets_cutoff(choice: Application, cutoffs: [Whole]) -> Bool {
 }
 
 // The choice that an applicant gets under these cutoffs.
-pub spec fn seat(choices: [Application], cutoffs: [Whole]) -> Seat? {
+pub spec fn seat_under(choices: [Application], cutoffs: [Whole]) -> Seat? {
   choice = choices[try choices.find_where(choice => meets_cutoff(choice, cutoffs))]
   Seat { program: choice.program, score: try choice.score }
 }

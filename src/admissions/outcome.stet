@@ -3,7 +3,7 @@ part proofs/outcome
 
 import json { Json }
 import ./input { Applicant, Program }
-import ./market { Application, meets_cutoff, placement, seat }
+import ./market { Application, meets_cutoff, placement, seat_under }
 import ./numbers { Score, Whole }
 import ./round { Round }
 import ./search { lowest_cutoffs }
@@ -161,7 +161,7 @@ pub fn place(round: Round, ties: Policy) -> Outcome {
       offer = Offer { program: applicant.choices[rank], choice: rank + 1, score }
     }
 
-    prove seats[at] == seat(choices, cutoffs)
+    prove seats[at] == seat_under(choices, cutoffs)
     placements.push(Placement { applicant: applicant.id, offer })
   }
 

@@ -7,7 +7,7 @@
 // choices.
 part proofs/search
 
-import ./market { Application, Market, Seat, meets_cutoff, seat }
+import ./market { Application, Market, Seat, meets_cutoff, seat_under }
 import ./numbers { Score, Whole }
 import ./pool { LastTie, Pool }
 import ./ties {
@@ -87,10 +87,10 @@ fn Search.apply(edit self, market: Market, applicant: Size) -> Size? {
     if choice.score is some(score) and score >= @cutoffs[choice.program] {
       @ranks[applicant] = rank
       @pools[choice.program].add(applicant, score)
-      spec held = Seat { program: choice.program, score }
-      @seats = proof_only(@seats.with_item_at(applicant, held))
+      spec seat = Seat { program: choice.program, score }
+      @seats = proof_only(@seats.with_item_at(applicant, seat))
       prove every at, pool in @pools { mirrors(pool, @seats, at) } by {
-        joining_keeps_mirror((old @pools)[at], pool, old @seats, at, applicant, held)
+        joining_keeps_mirror((old @pools)[at], pool, old @seats, at, applicant, seat)
       }
 
       return choice.program

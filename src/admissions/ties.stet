@@ -1,5 +1,5 @@
 // The two tie policies, and what each allows a program to admit.
-import ./market { Market, Seat, seat }
+import ./market { Market, Seat, seat_under }
 import ./numbers { Whole }
 
 // What happens to a group of equal scores that only partly fits.
@@ -19,15 +19,15 @@ pub fn has_room(ties: Policy, capacity: Whole, ahead: Size, tied: Size) -> Bool 
 // of seats, each applicant has the choice that they got, or none.
 
 pub spec fn seats_under(market: Market, cutoffs: [Whole]) -> [Seat?] {
-  market.choices.map(choices => seat(choices, cutoffs))
+  market.choices.map(choices => seat_under(choices, cutoffs))
 }
 
 pub spec fn admitted(seats: [Seat?], program: Int) -> Int {
-  seats.count(held => held is some(choice) and choice.program == program)
+  seats.count(held => held is some(seat) and seat.program == program)
 }
 
 pub spec fn admitted_above(seats: [Seat?], program: Int, score: Int) -> Int {
-  seats.count(held => held is some(choice) and choice.program == program and choice.score > score)
+  seats.count(held => held is some(seat) and seat.program == program and seat.score > score)
 }
 
 // Under `reject`, a program never has more people than places. Under `admit`, nobody gets in if
@@ -36,8 +36,8 @@ pub spec fn is_within_capacity(seats: [Seat?], ties: Policy, program: Int, capac
   match ties {
     :reject => admitted(seats, program) <= capacity
     :admit => every held in seats {
-      if held is some(choice) and choice.program == program {
-        admitted_above(seats, program, choice.score) < capacity
+      if held is some(seat) and seat.program == program {
+        admitted_above(seats, program, seat.score) < capacity
       }
     }
   }

@@ -2,8 +2,8 @@
 part of promises
 
 spec fn scores_seated(seats: [Seat?], program: Int) -> [Score] {
-  seats.filter_map(held => if held is some(choice) and choice.program == program {
-    choice.score
+  seats.filter_map(held => if held is some(seat) and seat.program == program {
+    seat.score
   } else {
     none
   })
@@ -28,7 +28,7 @@ proof fn offers_match_seats(
   claim every score in scores {
     scores.count(other => other > score) == admitted_above(seats, program, score)
       and any held in seats {
-        held is some(choice) and choice.program == program and choice.score == score
+        held is some(seat) and seat.program == program and seat.score == score
       }
   }
 
@@ -68,7 +68,7 @@ proof fn next_group_overflows(
   spec later = seats_under(round.market, lower)
   prove every at, choices in round.market.choices {
     if was_turned_away(placements[at], choices, program, score) {
-      later[at] is some(choice) and choice.program == program and choice.score == score
+      later[at] is some(seat) and seat.program == program and seat.score == score
     } else {
       later[at] == seats[at]
     }

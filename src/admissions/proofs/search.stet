@@ -2,7 +2,7 @@
 part of search
 
 spec fn is_held(held: Seat?, program: Int, score: Int) -> Bool {
-  held is some(choice) and choice.program == program and choice.score == score
+  held is some(seat) and seat.program == program and seat.score == score
 }
 
 spec fn tied_at(seats: [Seat?], program: Int, score: Int) -> Int {
@@ -37,11 +37,11 @@ spec fn is_on_track(
 ) -> Bool {
   0 <= rank <= choices.size
     and (every higher in 0..rank { not meets_cutoff(choices[higher], cutoffs) })
-    and if held is some(choice) {
+    and if held is some(seat) {
       times_waiting == 0
         and rank < choices.size
-        and choice.program == choices[rank].program
-        and choice.score == choices[rank].score
+        and seat.program == choices[rank].program
+        and seat.score == choices[rank].score
         and meets_cutoff(choices[rank], cutoffs)
     } else {
       times_waiting == 1 or times_waiting == 0 and rank == choices.size
@@ -81,20 +81,20 @@ proof fn joining_keeps_mirror(
   seats: [Seat?],
   program: Int,
   applicant: Size,
-  choice: Seat,
+  seat: Seat,
 ) {
   require mirrors(before, seats, program), applicant < seats.size, seats[applicant] is none
-  require if program == choice.program {
+  require if program == seat.program {
     after.size == before.size + 1
-      and after.group(choice.score) == before.group(choice.score) + [applicant]
+      and after.group(seat.score) == before.group(seat.score) + [applicant]
       and every other: Score {
-        other == choice.score or after.group(other) == before.group(other)
+        other == seat.score or after.group(other) == before.group(other)
       }
   } else {
     identical(after, before)
   }
 
-  claim mirrors(after, seats.with_item_at(applicant, choice), program)
+  claim mirrors(after, seats.with_item_at(applicant, seat), program)
 }
 
 proof fn leaving_keeps_mirror(
@@ -121,8 +121,8 @@ proof fn leaving_keeps_mirror(
 proof fn last_tie_is_lowest(pool: Pool, seats: [Seat?], program: Int) {
   require mirrors(pool, seats, program)
   claim every held in seats {
-    if held is some(choice) and choice.program == program {
-      pool.last_tie() is some(tie) and tie.score <= choice.score
+    if held is some(seat) and seat.program == program {
+      pool.last_tie() is some(tie) and tie.score <= seat.score
     }
   }
 
@@ -138,7 +138,7 @@ proof fn last_tie_is_lowest(pool: Pool, seats: [Seat?], program: Int) {
   }
 
   prove every held in seats {
-    if held is some(choice) and choice.program == program { pool.group(choice.score).size > 0 }
+    if held is some(seat) and seat.program == program { pool.group(seat.score).size > 0 }
   }
 }
 
@@ -186,7 +186,7 @@ proof fn overflow_remains(
   last_tie_is_lowest(search.pools[program], search.seats, program)
   spec later = seats_under(market, other)
   prove every at, held in search.seats {
-    if held is some(choice) and choice.program == program { later[at] == held }
+    if held is some(seat) and seat.program == program { later[at] == held }
   }
 }
 
