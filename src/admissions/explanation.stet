@@ -45,9 +45,9 @@ spec fn is_best_turned_away(round: Round, outcome: Outcome, program: Int, score:
 // Whether this is what the round as given and its published outcome say about one choice.
 spec fn is_reason_for(reason: Reason, round: Round, outcome: Outcome, at: Int, rank: Int) -> Bool {
   applicant = round.applicants[at]
-  choice = round.market.choices[at][rank]
-  program = round.programs[choice.program]
-  listed = outcome.programs[choice.program]
+  application = round.market.applications[at][rank]
+  program = round.programs[application.program]
+  listed = outcome.programs[application.program]
   offer = outcome.placements[at].offer
   score = score_at(applicant, round.programs, program)
   status: Status = if offer?.program == program.id {
@@ -58,7 +58,8 @@ spec fn is_reason_for(reason: Reason, round: Round, outcome: Outcome, at: Int, r
     :ineligible
   } else if score < program.minimum_score {
     :below_minimum_score
-  } else if listed.empty_places > 0 and is_best_turned_away(round, outcome, choice.program, score) {
+  } else if listed.empty_places > 0
+      and is_best_turned_away(round, outcome, application.program, score) {
     :tie_rejected
   } else {
     :below_cutoff
@@ -66,7 +67,7 @@ spec fn is_reason_for(reason: Reason, round: Round, outcome: Outcome, at: Int, r
 
   reason.program == applicant.choices[rank]
     and reason.choice == rank + 1
-    and reason.score == choice.score
+    and reason.score == application.score
     and reason.cutoff == listed.cutoff
     and reason.status == status
     and lists_unmet(reason.unmet, applicant, program)
@@ -119,7 +120,7 @@ fn reasons_for(round: Round, outcome: Outcome, at: Size) -> Reasons {
   proved require is_placed_by(
     outcome.placements[at],
     round.applicants[at],
-    round.market.choices[at],
+    round.market.applications[at],
     outcome.cutoffs(),
   )
   proved require every program, listed in outcome.programs {
@@ -130,24 +131,24 @@ fn reasons_for(round: Round, outcome: Outcome, at: Size) -> Reasons {
 
   applicant = round.applicants[at]
   offer = outcome.placements[at].offer
-  var choices = List<Reason>()
-  for rank, choice in round.market.choices[at] {
-    invariant choices.size == rank
-    invariant every done, reason in choices { is_reason_for(reason, round, outcome, at, done) }
+  var reasons = List<Reason>()
+  for rank, application in round.market.applications[at] {
+    invariant reasons.size == rank
+    invariant every done, reason in reasons { is_reason_for(reason, round, outcome, at, done) }
 
-    program = round.programs[choice.program]
-    listed = outcome.programs[choice.program]
-    choices.push(Reason {
+    program = round.programs[application.program]
+    listed = outcome.programs[application.program]
+    reasons.push(Reason {
       program: program.id,
       choice: rank + 1,
-      score: choice.score,
+      score: application.score,
       cutoff: listed.cutoff,
-      status: status_of(rank + 1, choice.score, offer, program, listed),
-      unmet: if choice.score is none { unmet_exams(applicant, program) } else { [] },
+      status: status_of(rank + 1, application.score, offer, program, listed),
+      unmet: if application.score is none { unmet_exams(applicant, program) } else { [] },
     })
   }
 
-  Reasons { applicant: applicant.id, choices }
+  Reasons { applicant: applicant.id, choices: reasons }
 }
 
 fn status_of(

@@ -38,20 +38,20 @@ pub spec fn Outcome.cutoffs(self) -> [Whole] { @programs.map(intake => intake.cu
 pub spec fn is_placed_by(
   placed: Placement,
   applicant: Applicant,
-  choices: [Application],
+  applications: [Application],
   cutoffs: [Whole],
 ) -> Bool {
   placed.applicant == applicant.id
     and if placed.offer is some(offer) {
       rank = offer.choice - 1
-      0 <= rank < choices.size
+      0 <= rank < applications.size
         and rank < applicant.choices.size
         and offer.program == applicant.choices[rank]
-        and offer.score == choices[rank].score
-        and meets_cutoff(choices[rank], cutoffs)
-        and every higher in choices[..rank] { not meets_cutoff(higher, cutoffs) }
+        and offer.score == applications[rank].score
+        and meets_cutoff(applications[rank], cutoffs)
+        and every higher in applications[..rank] { not meets_cutoff(higher, cutoffs) }
     } else {
-      every choice in choices { not meets_cutoff(choice, cutoffs) }
+      every application in applications { not meets_cutoff(application, cutoffs) }
     }
 }
 
@@ -80,13 +80,13 @@ pub spec fn Intake.reports(self, program: Program, scores: [Score]) -> Bool {
 // Whether an applicant has this score at a program that they wanted more than what they got.
 pub spec fn was_turned_away(
   placed: Placement,
-  choices: [Application],
+  applications: [Application],
   program: Int,
   score: Int,
 ) -> Bool {
-  any rank, choice in choices {
-    choice.program == program
-      and choice.score == score
+  any rank, application in applications {
+    application.program == program
+      and application.score == score
       and if placed.offer is some(offer) { rank + 1 < offer.choice } else { true }
   }
 }
@@ -94,7 +94,7 @@ pub spec fn was_turned_away(
 // How many applicants with this score a program turned away.
 pub spec fn turned_away(round: Round, placements: [Placement], program: Int, score: Int) -> Int {
   range_list(0, min(placements.size, round.applicants.size))
-    .count(at => was_turned_away(placements[at], round.market.choices[at], program, score))
+    .count(at => was_turned_away(placements[at], round.market.applications[at], program, score))
 }
 
 // Whether this is the greater of a program's minimum score and one point above the best score that
@@ -122,7 +122,7 @@ pub fn place(round: Round, ties: Policy) -> Outcome {
   // **Published placements.** Everyone is listed, and placed by those cutoffs.
   claim result.placements.size == round.applicants.size
   claim every at, placed in result.placements {
-    is_placed_by(placed, round.applicants[at], round.market.choices[at], result.cutoffs())
+    is_placed_by(placed, round.applicants[at], round.market.applications[at], result.cutoffs())
   }
 
   // Each cutoff is published under its own program's name, with the number that it admits.
@@ -152,16 +152,16 @@ pub fn place(round: Round, ties: Policy) -> Outcome {
       taken == scores_offered(placements, round.programs[program].id)
     }
 
-    choices = round.market.choices[at]
+    applications = round.market.applications[at]
     var offer: Offer? = none
-    if placement(choices, cutoffs) is some(rank) {
-      choice = choices[rank]
-      score = choice.score else panic("only a choice with a score meets a cutoff")
-      scores[choice.program].push(score)
+    if placement(applications, cutoffs) is some(rank) {
+      application = applications[rank]
+      score = application.score else panic("only a choice with a score meets a cutoff")
+      scores[application.program].push(score)
       offer = Offer { program: applicant.choices[rank], choice: rank + 1, score }
     }
 
-    prove seats[at] == seat_under(choices, cutoffs)
+    prove seats[at] == seat_under(applications, cutoffs)
     placements.push(Placement { applicant: applicant.id, offer })
   }
 

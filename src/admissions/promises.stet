@@ -37,7 +37,7 @@ pub proof fn offers_meet_requirements(round: Round, ties: Policy, program: Size,
   if place(round, ties) returns outcome
       and outcome.placements[me].offer is some(offer)
       and offer.program == wanted.id {
-    prove round.market.choices[me][offer.choice - 1].program == program
+    prove round.market.applications[me][offer.choice - 1].program == program
     prove has_no_unknown_exam(mine, wanted)
   }
 }
@@ -47,7 +47,7 @@ pub proof fn offers_meet_requirements(round: Round, ties: Policy, program: Size,
 pub proof fn bonus_goes_to_first_score(round: Round, ties: Policy, me: Size, rank: Size) {
   require me < round.applicants.size, rank < round.applicants[me].choices.size
 
-  spec wanted = round.programs[round.market.choices[me][rank].program]
+  spec wanted = round.programs[round.market.applications[me][rank].program]
   spec sum = exact_score(wanted.weights, round.applicants[me].results)
   claim if explain(round, ties) returns explained {
     reasons = explained.applicants[me].choices
@@ -66,7 +66,7 @@ pub proof fn one_bonus_at_most(round: Round, ties: Policy, me: Size, one: Size, 
   claim if explain(round, ties) returns explained {
     any rank in [one, other] {
       shown = explained.applicants[me].choices[rank].score
-      weights = round.programs[round.market.choices[me][rank].program].weights
+      weights = round.programs[round.market.applications[me][rank].program].weights
       shown is none or shown == exact_score(weights, results)
     }
   }
@@ -104,8 +104,8 @@ pub proof fn ineligible_choice_changes_nothing(
 
     // The reverse holds as well, and each are the lowest that fit, so they're equal.
     prove is_feasible(round.market, ties, other.cutoffs())
-    prove every at, choices in round.market.choices {
-      at == me or choices == shortened.market.choices[at]
+    prove every at, applications in round.market.applications {
+      at == me or applications == shortened.market.applications[at]
     } by {
       if at != me { same_choices(round, shortened, at) }
     }
@@ -198,7 +198,7 @@ pub proof fn no_place_is_wasted(round: Round, ties: Policy, program: Size) {
 pub proof fn no_reason_misleads(round: Round, ties: Policy, me: Size, rank: Size) {
   require me < round.applicants.size, rank < round.applicants[me].choices.size
 
-  spec program = round.market.choices[me][rank].program
+  spec program = round.market.applications[me][rank].program
   claim if explain(round, ties) returns explained and place(round, ties) returns outcome {
     reason = explained.applicants[me].choices[rank]
     offer = outcome.placements[me].offer

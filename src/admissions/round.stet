@@ -1,7 +1,9 @@
 // A whole round of admissions, checked and scored.
 import ./input { Applicant, Problem, Program }
 import ./market { Application, Market }
-import ./scoring { are_choices_of, has_mistake, is_index_of, is_valid_applicant, scored_choices }
+import ./scoring {
+  are_applications_of, has_mistake, is_index_of, is_valid_applicant, scored_choices,
+}
 
 pub type Round {
   pub readonly programs: List<Program>,
@@ -13,9 +15,9 @@ pub type Round {
   // ones.
   claim @market.capacities == @programs.map(program => program.capacity)
   claim @market.minimum_scores == @programs.map(program => program.minimum_score)
-  claim @market.choices.size == @applicants.size
+  claim @market.applications.size == @applicants.size
   claim every at, applicant in @applicants {
-    are_choices_of(applicant, @programs, @market.choices[at])
+    are_applications_of(applicant, @programs, @market.applications[at])
   }
 
   // However a round is made, it has no mistake.
@@ -55,20 +57,20 @@ pub fn Round.new(take programs: List<Program>, take applicants: List<Applicant>)
   claim terminates
 
   positions = positions_by_id(programs)
-  var seen = Set<Text>(), choices = List<List<Application>>()
+  var seen = Set<Text>(), applications = List<List<Application>>()
   for at, applicant in applicants {
     invariant every id in seen {
       any earlier in applicants[..at] { earlier.id == id }
     }
 
     if not seen.add(applicant.id) { fail :repeated_applicant(applicant.id) }
-    choices.push(scored_choices(applicant, programs, positions))
+    applications.push(scored_choices(applicant, programs, positions))
   }
 
   market = Market {
     capacities: programs.map(program => program.capacity),
     minimum_scores: programs.map(program => program.minimum_score),
-    choices,
+    applications,
   }
 
   Round { programs, applicants, market }

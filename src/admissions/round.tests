@@ -6,9 +6,9 @@ const programs: List<Program> = [program("physics", 2, 3, 1), program("law", 5, 
 test "each choice is scored by its own program's weights" {
   round = Round(programs, [applicant("ann", 80, 50, ["law", "physics"]), applicant("bo", 1, 1, [])])
   expect round.market.capacities == [2, 5]
-  expect round.market.choices[0]
+  expect round.market.applications[0]
     == [Application { program: 1, score: 100 }, Application { program: 0, score: 290 }]
-  expect round.market.choices[1].is_empty()
+  expect round.market.applications[1].is_empty()
 }
 
 test "an id can only be used once" {
@@ -26,7 +26,7 @@ test "a choice has to name a program, and only once" {
 
 test "a missing result only matters at a chosen program that weights it" {
   ann = Applicant { id: "ann", results: Map.of_pairs([("essay", 50)]), choices: ["law"] }
-  expect Round(programs, [ann]).market.choices[0][0].score == 100
+  expect Round(programs, [ann]).market.applications[0][0].score == 100
   expect Round(programs, [Applicant { ..ann, choices: ["law", "physics"] }]) fails :missing_result(
     "ann",
     "physics",
@@ -42,7 +42,7 @@ test "an ineligible choice keeps its position, and a repeated absence counts onc
     absent: ["math", "math"],
   }
 
-  expect Round(programs, [ann]).market.choices[0]
+  expect Round(programs, [ann]).market.applications[0]
     == [Application { program: 0, score: none }, Application { program: 1, score: 100 }]
 }
 

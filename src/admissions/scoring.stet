@@ -13,7 +13,7 @@ pub fn scored_choices(
 ) -> List<Application> fails Problem {
   proved require is_index_of(programs, positions)
   claim succeeds == is_valid_applicant(applicant, programs)
-  claim if succeeds { are_choices_of(applicant, programs, result) }
+  claim if succeeds { are_applications_of(applicant, programs, result) }
   claim if fails problem { has_mistake(applicant, programs, problem) }
 
   for exam in applicant.absent {
@@ -21,8 +21,8 @@ pub fn scored_choices(
   }
 
   absent = Set.of(applicant.absent)
-  var chosen = Set<Size>(), choices = List<Application>(), has_eligible_choice = false
-  choices.reserve(applicant.choices.size)
+  var chosen = Set<Size>(), applications = List<Application>(), has_eligible_choice = false
+  applications.reserve(applicant.choices.size)
   for rank, id in applicant.choices {
     // This only makes the proof quicker.
     invariant every at in chosen {
@@ -40,10 +40,10 @@ pub fn scored_choices(
       == (not has_eligible_choice and is_eligible(applicant, programs[program]))
     score = score_choice(applicant, absent, programs[program], is_first: not has_eligible_choice)
     if score is not none { has_eligible_choice = true }
-    choices.push(Application { program, score })
+    applications.push(Application { program, score })
   }
 
-  choices
+  applications
 }
 
 // Returns the applicant's score at a program, or none if they're ineligible there. `is_first` says
@@ -165,17 +165,17 @@ pub spec fn is_valid_applicant(applicant: Applicant, programs: [Program]) -> Boo
     }
 }
 
-pub spec fn are_choices_of(
+pub spec fn are_applications_of(
   applicant: Applicant,
   programs: [Program],
-  choices: [Application],
+  applications: [Application],
 ) -> Bool {
-  choices.size == applicant.choices.size and every rank, choice in choices {
-    choice.program < programs.size
-      and programs[choice.program].id == applicant.choices[rank]
-      and (choice.score is not none) == is_eligible(applicant, programs[choice.program])
-      and if choice.score is some(score) {
-        score == score_at(applicant, programs, programs[choice.program])
+  applications.size == applicant.choices.size and every rank, application in applications {
+    application.program < programs.size
+      and programs[application.program].id == applicant.choices[rank]
+      and (application.score is not none) == is_eligible(applicant, programs[application.program])
+      and if application.score is some(score) {
+        score == score_at(applicant, programs, programs[application.program])
       } else {
         true
       }

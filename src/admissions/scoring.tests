@@ -79,7 +79,8 @@ fn with_bonus(take given: Program, first_choice_bonus: Whole) -> Program {
 
 // One applicant's score at each of their choices.
 fn scores_of(ann: Applicant, offered: List<Program>) -> List<Int?> {
-  Round(offered, [ann]).market.choices[0].map(choice => choice.score.map(score => Int(score)))
+  Round(offered, [ann]).market.applications[0]
+    .map(application => application.score.map(score => Int(score)))
 }
 
 test "a bonus is added once, unweighted, and only at the first choice" {

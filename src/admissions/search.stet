@@ -65,9 +65,9 @@ fn Search.new(market: Market) -> Search {
   search = Search {
     cutoffs: market.minimum_scores,
     pools: List.filled(market.capacities.size, Pool.new()),
-    ranks: List.filled(market.choices.size, 0),
-    waiting: List.filled_by(market.choices.size, applicant => applicant),
-    seats: proof_only(market.choices.map(_ => none)),
+    ranks: List.filled(market.applications.size, 0),
+    waiting: List.filled_by(market.applications.size, applicant => applicant),
+    seats: proof_only(market.applications.map(_ => none)),
   }
 
   search
@@ -81,23 +81,23 @@ fn Search.apply(edit self, market: Market, applicant: Size) -> Size? {
   claim if result is some(program) { program < @pools.size }
   claim every at, pool in @pools { result == at or identical(pool, (old @pools)[at]) }
 
-  choices = market.choices[applicant]
-  for rank in @ranks[applicant]..choices.size {
-    choice = choices[rank]
-    if choice.score is some(score) and score >= @cutoffs[choice.program] {
+  applications = market.applications[applicant]
+  for rank in @ranks[applicant]..applications.size {
+    application = applications[rank]
+    if application.score is some(score) and score >= @cutoffs[application.program] {
       @ranks[applicant] = rank
-      @pools[choice.program].add(applicant, score)
-      spec seat = Seat { program: choice.program, score }
+      @pools[application.program].add(applicant, score)
+      spec seat = Seat { program: application.program, score }
       @seats = proof_only(@seats.with_item_at(applicant, seat))
       prove every at, pool in @pools { mirrors(pool, @seats, at) } by {
         joining_keeps_mirror((old @pools)[at], pool, old @seats, at, applicant, seat)
       }
 
-      return choice.program
+      return application.program
     }
   }
 
-  @ranks[applicant] = choices.size
+  @ranks[applicant] = applications.size
   none
 }
 

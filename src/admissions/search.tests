@@ -3,8 +3,8 @@ import ./market { Application }
 
 // Each choice is written as (program, score), with no score if it's ineligible.
 fn market_of(capacities: List<Whole>, lists: List<List<(Size, Score?)>>) -> Market {
-  choices = lists.map(list => list.map(((program, score)) => Application { program, score }))
-  Market { capacities, minimum_scores: List.filled(capacities.size, 0), choices }
+  applications = lists.map(list => list.map(((program, score)) => Application { program, score }))
+  Market { capacities, minimum_scores: List.filled(capacities.size, 0), applications }
 }
 
 fn one_program(capacity: Whole, scores: [Score?]) -> Market {
@@ -65,12 +65,14 @@ test "of two stable outcomes, the applicants get the one that they prefer" {
 // The scores of everyone whose highest eligible choice with a cutoff that they meet is this
 // program.
 fn model_intake(market: Market, cutoffs: [Whole], program: Int) -> List<Score> {
-  market.choices
+  market.applications
     .filter_map(
-      list => list.first_where(choice => (choice.score else -1) >= cutoffs[choice.program])
+      list => list.first_where(
+        application => (application.score else -1) >= cutoffs[application.program]
+      )
     )
-    .filter(choice => choice.program == program)
-    .filter_map(choice => choice.score)
+    .filter(application => application.program == program)
+    .filter_map(application => application.score)
 }
 
 fn model_overflows(intake: [Score], ties: Policy, capacity: Int) -> Bool {

@@ -19,7 +19,7 @@ pub fn has_room(ties: Policy, capacity: Whole, ahead: Size, tied: Size) -> Bool 
 // of seats, each applicant has the choice that they got, or none.
 
 pub spec fn seats_under(market: Market, cutoffs: [Whole]) -> [Seat?] {
-  market.choices.map(choices => seat_under(choices, cutoffs))
+  market.applications.map(applications => seat_under(applications, cutoffs))
 }
 
 pub spec fn admitted(seats: [Seat?], program: Int) -> Int {

@@ -4,7 +4,7 @@ part of outcome
 // Whether everyone in a round is listed, in order, and placed by these cutoffs.
 pub spec fn is_everyone_placed_by(round: Round, placements: [Placement], cutoffs: [Whole]) -> Bool {
   placements.size == round.applicants.size and every at, placed in placements {
-    is_placed_by(placed, round.applicants[at], round.market.choices[at], cutoffs)
+    is_placed_by(placed, round.applicants[at], round.market.applications[at], cutoffs)
   }
 }
 

@@ -66,8 +66,8 @@ proof fn next_group_overflows(
 
   spec lower = cutoffs.with_item_at(program, score)
   spec later = seats_under(round.market, lower)
-  prove every at, choices in round.market.choices {
-    if was_turned_away(placements[at], choices, program, score) {
+  prove every at, applications in round.market.applications {
+    if was_turned_away(placements[at], applications, program, score) {
       later[at] is some(seat) and seat.program == program and seat.score == score
     } else {
       later[at] == seats[at]
@@ -85,7 +85,7 @@ proof fn same_choices(round: Round, other: Round, at: Int) {
   require identical(other.programs, round.programs)
   require 0 <= at < round.applicants.size, at < other.applicants.size
   require identical(other.applicants[at], round.applicants[at])
-  claim other.market.choices[at] == round.market.choices[at]
+  claim other.market.applications[at] == round.market.applications[at]
 }
 
 // An ineligible choice is never the one with the bonus, so no score changes if it's left off.
@@ -122,11 +122,11 @@ proof fn same_seats_without_choice(
   require is_without_choice(round, shortened, me, rank)
   claim seats_under(shortened.market, cutoffs) == seats_under(round.market, cutoffs)
 
-  spec mine = round.market.choices[me]
+  spec mine = round.market.applications[me]
   same_scores_without_choice(round.applicants[me], shortened.applicants[me], round.programs, rank)
-  prove shortened.market.choices[me] == mine.without(rank)
-  prove every at, choices in round.market.choices {
-    at == me or choices == shortened.market.choices[at]
+  prove shortened.market.applications[me] == mine.without(rank)
+  prove every at, applications in round.market.applications {
+    at == me or applications == shortened.market.applications[at]
   }
 }
 

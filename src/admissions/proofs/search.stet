@@ -29,35 +29,35 @@ spec fn mirrors(pool: Pool, seats: [Seat?], program: Int) -> Bool {
 // An applicant misses every choice above their rank, and is held at that rank unless they're
 // waiting. Past the end of their list, they hold nothing.
 spec fn is_on_track(
-  choices: [Application],
+  applications: [Application],
   cutoffs: [Whole],
   rank: Int,
   held: Seat?,
   times_waiting: Int,
 ) -> Bool {
-  0 <= rank <= choices.size
-    and (every higher in 0..rank { not meets_cutoff(choices[higher], cutoffs) })
+  0 <= rank <= applications.size
+    and (every higher in 0..rank { not meets_cutoff(applications[higher], cutoffs) })
     and if held is some(seat) {
       times_waiting == 0
-        and rank < choices.size
-        and seat.program == choices[rank].program
-        and seat.score == choices[rank].score
-        and meets_cutoff(choices[rank], cutoffs)
+        and rank < applications.size
+        and seat.program == applications[rank].program
+        and seat.score == applications[rank].score
+        and meets_cutoff(applications[rank], cutoffs)
     } else {
-      times_waiting == 1 or times_waiting == 0 and rank == choices.size
+      times_waiting == 1 or times_waiting == 0 and rank == applications.size
     }
 }
 
 spec fn Search.is_sound(self, market: Market, waiting: [Size]) -> Bool {
   is_at_most(market.minimum_scores, @cutoffs)
     and @pools.size == market.capacities.size
-    and @ranks.size == market.choices.size
-    and @seats.size == market.choices.size
-    and (every applicant in waiting { applicant < market.choices.size })
+    and @ranks.size == market.applications.size
+    and @seats.size == market.applications.size
+    and (every applicant in waiting { applicant < market.applications.size })
     and (every program, pool in @pools { mirrors(pool, @seats, program) })
-    and every applicant, choices in market.choices {
+    and every applicant, applications in market.applications {
       is_on_track(
-        choices,
+        applications,
         @cutoffs,
         @ranks[applicant],
         @seats[applicant],
