@@ -7,15 +7,21 @@ test "the tied applicants gain, and so does the one that they would have pushed 
 }
 
 test "without a tie, the policies agree" {
-  rivals = [applicant("ann", 6, 5, ["law"]), applicant("bo", 5, 5, ["law"])]
-  comparison = compare(Round([program("law", 1, 1, 1)], rivals))
+  rivals = [
+    applicant("ann", ["law"], math: 6, essay: 5),
+    applicant("bo", ["law"], math: 5, essay: 5),
+  ]
+  comparison = compare(Round([program("law", 1, math: 1, essay: 1)], rivals))
   expect comparison.gains.is_empty()
   expect comparison.programs_if_rejected == comparison.programs_if_admitted
 }
 
 test "someone who's below a minimum result joins no tie, so nobody gains" {
-  law = Program { ..program("law", 1, 0, 1), minimum_results: Map.of_pairs([("math", 50)]) }
-  rivals = [applicant("ann", 50, 70, ["law"]), applicant("bo", 49, 70, ["law"])]
+  law = Program { ..program("law", 1, essay: 1), minimum_results: Map.of_pairs([("math", 50)]) }
+  rivals = [
+    applicant("ann", ["law"], math: 50, essay: 70),
+    applicant("bo", ["law"], math: 49, essay: 70),
+  ]
   comparison = compare(Round([law], rivals))
   expect comparison.gains.is_empty()
   expect comparison.programs_if_rejected[0].admitted == 1

@@ -2,10 +2,6 @@ import ./comparison { compare }
 import ./input { Applicant }
 import ./samples { applicant, program }
 
-fn essayist(id: Str, essay: Whole, take choices: List<Text>) -> Applicant {
-  applicant(id, 0, essay, choices)
-}
-
 fn statuses(round: Round, ties: Policy) -> List<List<Status>> {
   explain(round, ties).applicants.map(reasons => reasons.choices.map(reason => reason.status))
 }
@@ -22,7 +18,7 @@ test "an absence makes a choice ineligible, and the next one keeps its number" {
     absent: ["essay"],
   }
 
-  round = Round([program("law", 1, 0, 2), program("physics", 1, 1, 0)], [ann])
+  round = Round([program("law", 1, essay: 2), program("physics", 1, math: 1)], [ann])
   unmet = [Unmet { exam: "essay", result: none, minimum: 0 }]
   expect explain(round, each(Policy.all)).applicants[0].choices == [
     Reason { program: "law", choice: 1, score: none, cutoff: 0, status: :ineligible, unmet },
@@ -31,7 +27,7 @@ test "an absence makes a choice ineligible, and the next one keeps its number" {
 }
 
 test "a failed exam makes a choice ineligible, however high its score would be" {
-  law = Program { ..program("law", 1, 0, 1), minimum_results: Map.of_pairs([("english", 50)]) }
+  law = Program { ..program("law", 1, essay: 1), minimum_results: Map.of_pairs([("english", 50)]) }
   rivals: List<(Text, Whole, Whole)> = [("ann", 70, 50), ("bo", 70, 49), ("cy", 99, 10)]
   round = Round([law], rivals.map(((id, essay, english)) => Applicant {
     id,
@@ -47,8 +43,8 @@ test "a failed exam makes a choice ineligible, however high its score would be" 
 }
 
 test "one point below the minimum score isn't a rejected tie, though places are empty" {
-  art = Program { ..program("art", 3, 0, 1), minimum_score: 60 }
-  round = Round([art], [essayist("ann", 60, ["art"]), essayist("bo", 59, ["art"])])
+  art = Program { ..program("art", 3, essay: 1), minimum_score: 60 }
+  round = Round([art], [applicant("ann", ["art"], essay: 60), applicant("bo", ["art"], essay: 59)])
   ties = each(Policy.all)
   expect statuses(round, ties) == [[:offered], [:below_minimum_score]]
   expect explain(round, ties).applicants[1].choices[0].score == 59
@@ -57,13 +53,13 @@ test "one point below the minimum score isn't a rejected tie, though places are 
 // Bo and Cy tie for the second place in law.
 fn law_and_art() -> Round {
   Round(
-    [Program { ..program("law", 2, 0, 1), minimum_score: 50 }, program("art", 1, 0, 1)],
+    [Program { ..program("law", 2, essay: 1), minimum_score: 50 }, program("art", 1, essay: 1)],
     [
-      essayist("ann", 90, ["law", "art"]),
-      essayist("bo", 80, ["law", "art"]),
-      essayist("cy", 80, ["law"]),
-      essayist("di", 70, ["law", "art"]),
-      essayist("ed", 40, ["law"]),
+      applicant("ann", ["law", "art"], essay: 90),
+      applicant("bo", ["law", "art"], essay: 80),
+      applicant("cy", ["law"], essay: 80),
+      applicant("di", ["law", "art"], essay: 70),
+      applicant("ed", ["law"], essay: 40),
     ],
   )
 }
@@ -92,8 +88,12 @@ test "admitting the tie changes the reasons of those who gain" {
 }
 
 test "a tie at a full program is just below the cutoff" {
-  tied = [essayist("ann", 90, ["law"]), essayist("bo", 80, ["law"]), essayist("cy", 80, ["law"])]
-  round = Round([program("law", 1, 0, 1)], tied)
+  tied = [
+    applicant("ann", ["law"], essay: 90),
+    applicant("bo", ["law"], essay: 80),
+    applicant("cy", ["law"], essay: 80),
+  ]
+  round = Round([program("law", 1, essay: 1)], tied)
   ties = each(Policy.all)
   expect cutoffs(round, ties) == [81]
   expect statuses(round, ties) == [[:offered], [:below_cutoff], [:below_cutoff]]
@@ -101,7 +101,7 @@ test "a tie at a full program is just below the cutoff" {
 
 test "a choice that wasn't needed still lists its unmet exams" {
   minimum_results: Map<Text, Whole> = Map.of_pairs([("math", 40), ("interview", 0)])
-  law = Program { ..program("law", 1, 1, 0), minimum_results }
+  law = Program { ..program("law", 1, math: 1), minimum_results }
   ann = Applicant {
     id: "ann",
     results: Map.of_pairs([("math", 30)]),
@@ -113,7 +113,7 @@ test "a choice that wasn't needed still lists its unmet exams" {
     Unmet { exam: "interview", result: none, minimum: 0 },
     Unmet { exam: "math", result: 30, minimum: 40 },
   ]
-  round = Round([program("art", 1, 1, 0), law], [ann])
+  round = Round([program("art", 1, math: 1), law], [ann])
   expect explain(round, each(Policy.all)).applicants[0].choices == [
     Reason { program: "art", choice: 1, score: 30, cutoff: 0, status: :offered, unmet: [] },
     Reason { program: "law", choice: 2, score: none, cutoff: 0, status: :not_needed, unmet },
@@ -131,6 +131,6 @@ test "one applicant's reasons come from the whole round" {
 }
 
 test "an applicant with no choices is listed, with no reasons" {
-  expect explain(Round([], [essayist("ann", 1, [])]), :admit)
+  expect explain(Round([], [applicant("ann", [], essay: 1)]), :admit)
     == Explanation { ties: :admit, applicants: [Reasons { applicant: "ann", choices: [] }] }
 }

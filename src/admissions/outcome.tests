@@ -36,26 +36,29 @@ test "admitting a tie exceeds the capacity" {
 }
 
 test "a program that rejects its only group still publishes a cutoff" {
-  twins = [applicant("ann", 5, 5, ["law"]), applicant("bo", 5, 5, ["law"])]
-  law = place(Round([program("law", 1, 1, 1)], twins), :reject).programs[0]
+  twins = [
+    applicant("ann", ["law"], math: 5, essay: 5),
+    applicant("bo", ["law"], math: 5, essay: 5),
+  ]
+  law = place(Round([program("law", 1, math: 1, essay: 1)], twins), :reject).programs[0]
   expect law.cutoff == 11 and law.admitted == 0 and law.lowest_admitted is none
 }
 
 test "a cutoff only counts those who were turned away, even with a score of 0" {
   round = Round(
-    [program("art", 1, 1, 0), program("law", 1, 1, 0)],
+    [program("art", 1, math: 1), program("law", 1, math: 1)],
     [
-      applicant("ann", 9, 0, ["law"]),
-      applicant("bo", 5, 0, ["art", "law"]),  // Law has no room for Bo, but is never asked.
-      applicant("cy", 0, 0, ["law"]),
+      applicant("ann", ["law"], math: 9),
+      applicant("bo", ["art", "law"], math: 5),  // Law has no room for Bo, but is never asked.
+      applicant("cy", ["law"]),
     ],
   )
   expect place(round, each(Policy.all)).programs.map(listed => listed.cutoff) == [0, 1]
 }
 
 test "a minimum score holds even if places stay empty" {
-  art = Program { ..program("art", 3, 0, 1), minimum_score: 60 }
-  round = Round([art], [applicant("ann", 0, 60, ["art"]), applicant("bo", 0, 59, ["art"])])
+  art = Program { ..program("art", 3, essay: 1), minimum_score: 60 }
+  round = Round([art], [applicant("ann", ["art"], essay: 60), applicant("bo", ["art"], essay: 59)])
   outcome = place(round, each(Policy.all))
   listed = outcome.programs[0]
   expect listed.cutoff == 60 and listed.admitted == 1 and listed.empty_places == 2
@@ -64,7 +67,7 @@ test "a minimum score holds even if places stay empty" {
 
 test "a minimum score is published even if nobody applies, or nobody could reach it" {
   minimum_score: Whole = each(60, Int.max_value())
-  round = Round([Program { ..program("art", 3, 0, 1), minimum_score }], [])
+  round = Round([Program { ..program("art", 3, essay: 1), minimum_score }], [])
   expect place(round, each(Policy.all)).programs[0].cutoff == minimum_score
 }
 
@@ -76,17 +79,17 @@ test "an applicant who missed an exam goes on down their list" {
     absent: ["essay"],
   }
 
-  round = Round([program("law", 1, 0, 2), program("physics", 1, 1, 0)], [ann])
+  round = Round([program("law", 1, essay: 2), program("physics", 1, math: 1)], [ann])
   outcome = place(round, each(Policy.all))
   expect outcome.placements[0].offer == Offer { program: "physics", choice: 2, score: 80 }
   expect outcome.programs[0].cutoff == 0 and outcome.programs[0].empty_places == 1
 }
 
 test "an ineligible first choice doesn't cost a bonus, and so hand the place to someone else" {
-  law = Program { ..program("law", 1, 0, 1), minimum_results: Map.of_pairs([("math", 50)]) }
-  art = Program { ..program("art", 1, 0, 1), first_choice_bonus: 5 }
-  ann = applicant("ann", 49, 70, each(["law", "art"], ["art"]))
-  outcome = place(Round([law, art], [ann, applicant("bo", 0, 68, ["art"])]), each(Policy.all))
+  law = Program { ..program("law", 1, essay: 1), minimum_results: Map.of_pairs([("math", 50)]) }
+  art = Program { ..program("art", 1, essay: 1), first_choice_bonus: 5 }
+  ann = applicant("ann", each(["law", "art"], ["art"]), math: 49, essay: 70)
+  outcome = place(Round([law, art], [ann, applicant("bo", ["art"], essay: 68)]), each(Policy.all))
   expect outcome.placements.map(placed => placed.offer)
     == [Offer { program: "art", choice: ann.choices.size, score: 75 }, none]
   expect outcome.programs[1].cutoff == 74

@@ -1,15 +1,47 @@
-// Short ways to write a round that has two exams, for the library's tests.
+// Short ways to write programs and applicants, and the rounds that the library's tests share.
 import random
 import ./input { Applicant, Program }
 import ./numbers { Whole }
 import ./round { Round }
 
-pub fn program(id: Str, capacity: Whole, math: Whole, essay: Whole) -> Program {
-  Program { id, capacity, weights: Map.of_pairs([("math", math), ("essay", essay)]) }
+// A value for each of some exams.
+pub type Exams = List<(Text, Whole)>
+
+// It always has a weight for math and one for essay, though they may be 0.
+pub fn program(
+  id: Str,
+  capacity: Whole,
+  math: Whole = 0,
+  essay: Whole = 0,
+  minimum_score: Whole = 0,
+  minimum_results: Exams = [],
+  bonus: Whole = 0,
+) -> Program {
+  Program {
+    id,
+    capacity,
+    weights: Map.of_pairs([("math", math), ("essay", essay)]),
+    minimum_score,
+    minimum_results: Map.of_pairs(minimum_results),
+    first_choice_bonus: bonus,
+  }
 }
 
-pub fn applicant(id: Str, math: Whole, essay: Whole, take choices: List<Text>) -> Applicant {
-  Applicant { id, results: Map.of_pairs([("math", math), ("essay", essay)]), choices }
+// They have a result for math and for essay, unless it's given as none. Listing an exam in `absent`
+// doesn't remove its result, so that a test can make that mistake.
+pub fn applicant(
+  id: Str,
+  take choices: List<Text>,
+  math: Whole? = 0,
+  essay: Whole? = 0,
+  other_results: Exams = [],
+  take absent: List<Text> = [],
+) -> Applicant {
+  var results = Map<Text, Whole>()
+  if math is some(points) { results["math"] = points }
+  if essay is some(points) { results["essay"] = points }
+  for (exam, points) in other_results { results[exam] = points }
+  Applicant { id, results, choices, absent }
 }
 
 // It weights essay and not music, and has minimum results in english and interview.
@@ -26,12 +58,12 @@ pub fn strict_law() -> Program {
 // rejected there, Cy takes the one place in law from Di.
 pub fn tied_round() -> Round {
   Round(
-    [program("physics", 2, 3, 1), program("law", 1, 1, 2)],
+    [program("physics", 2, math: 3, essay: 1), program("law", 1, math: 1, essay: 2)],
     [
-      applicant("ann", 90, 60, ["physics", "law"]),
-      applicant("bo", 70, 50, ["physics", "law"]),
-      applicant("cy", 60, 80, ["physics", "law"]),
-      applicant("di", 50, 70, ["law", "physics"]),
+      applicant("ann", ["physics", "law"], math: 90, essay: 60),
+      applicant("bo", ["physics", "law"], math: 70, essay: 50),
+      applicant("cy", ["physics", "law"], math: 60, essay: 80),
+      applicant("di", ["law", "physics"], math: 50, essay: 70),
     ],
   )
 }
@@ -39,10 +71,10 @@ pub fn tied_round() -> Round {
 // Forty applicants for four small programs, with so few possible scores that ties are common.
 pub fn crowded_round(edit rng: random.Rng) -> Round {
   var ids: List<Text> = ["a", "b", "c", "d"]
-  programs = ids.map(id => program(id, rng.below(9), rng.below(3), rng.below(3)))
+  programs = ids.map(id => program(id, rng.below(9), math: rng.below(3), essay: rng.below(3)))
   applicants = List.filled_by(40, n => {
     rng.shuffle(edit ids)
-    applicant("{n}", rng.below(6), rng.below(6), copy ids[..rng.below(5)])
+    applicant("{n}", copy ids[..rng.below(5)], math: rng.below(6), essay: rng.below(6))
   })
 
   Round(programs, applicants)

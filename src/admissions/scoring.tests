@@ -73,10 +73,6 @@ test "a needed exam has to be accounted for, even if the choice is ineligible an
   expect score_at_law([], absent: ["essay"]) fails :missing_result("ann", "law", "english")
 }
 
-fn with_bonus(take given: Program, first_choice_bonus: Whole) -> Program {
-  Program { ..given, first_choice_bonus }
-}
-
 // One applicant's score at each of their choices.
 fn scores_of(ann: Applicant, offered: List<Program>) -> List<Int?> {
   Round(offered, [ann]).market.applications[0]
@@ -84,47 +80,55 @@ fn scores_of(ann: Applicant, offered: List<Program>) -> List<Int?> {
 }
 
 test "a bonus is added once, unweighted, and only at the first choice" {
-  generous = [with_bonus(program("physics", 2, 3, 1), 5), with_bonus(program("law", 5, 0, 2), 5)]
-  expect scores_of(applicant("ann", 80, 50, ["physics", "law"]), generous) == [295, 100]
-  expect scores_of(applicant("ann", 80, 50, ["law", "physics"]), generous) == [105, 290]
-  expect scores_of(applicant("ann", 80, 50, []), generous).is_empty()
+  generous = [
+    program("physics", 2, math: 3, essay: 1, bonus: 5),
+    program("law", 5, essay: 2, bonus: 5),
+  ]
+  expect scores_of(applicant("ann", ["physics", "law"], math: 80, essay: 50), generous)
+    == [295, 100]
+  expect scores_of(applicant("ann", ["law", "physics"], math: 80, essay: 50), generous)
+    == [105, 290]
+  expect scores_of(applicant("ann", [], math: 80, essay: 50), generous).is_empty()
 }
 
 test "a first choice that has no bonus, no places or too high a minimum score is still first" {
-  law = program("law", 1, 0, 1)
+  law = program("law", 1, essay: 1)
   first = each(law, Program { ..law, capacity: 0 }, Program { ..law, minimum_score: 99 })
-  art = with_bonus(program("art", 1, 0, 1), 5)
-  expect scores_of(applicant("ann", 0, 50, ["law", "art"]), [first, art]) == [50, 50]
+  art = program("art", 1, essay: 1, bonus: 5)
+  expect scores_of(applicant("ann", ["law", "art"], essay: 50), [first, art]) == [50, 50]
 }
 
 test "the bonus passes over ineligible choices, and doesn't help to reach a minimum result" {
-  ann = Applicant { ..applicant("ann", 49, 70, ["a", "b", "c", "d"]), absent: ["oral"] }
-  var offered = ann.choices.map(id => with_bonus(program(id, 1, 0, 1), 5))
+  ann = Applicant {
+    ..applicant("ann", ["a", "b", "c", "d"], math: 49, essay: 70),
+    absent: ["oral"],
+  }
+
+  var offered = ann.choices.map(id => program(id, 1, essay: 1, bonus: 5))
   offered[0].minimum_results["math"] = 50
   offered[1].weights["oral"] = 1
   expect scores_of(ann, offered) == [none, none, 75, 70]
 }
 
 test "the limit on a score applies with the bonus in it" {
-  law = program("law", 1, 0, 1)
-  ann = applicant("ann", 0, 9_223_372_036_854_775_800, ["law"])
-  expect scores_of(ann, [with_bonus(law, 6)]) == [9_223_372_036_854_775_806]
-  expect Round([with_bonus(law, each(7, 8, Int.max_value()))], [ann]) fails :score_too_large(
-    "ann",
-    "law",
-  )
+  ann = applicant("ann", ["law"], essay: 9_223_372_036_854_775_800)
+  expect scores_of(ann, [program("law", 1, essay: 1, bonus: 6)]) == [9_223_372_036_854_775_806]
+  expect Round(
+    [program("law", 1, essay: 1, bonus: each(7, 8, Int.max_value()))],
+    [ann],
+  ) fails :score_too_large("ann", "law")
 }
 
 test "a bonus that nobody is due can't be too large" {
-  ann = applicant("ann", 0, 70, ["a", "b", "c"])
-  var offered = ann.choices.map(id => with_bonus(program(id, 1, 0, 1), Int.max_value()))
+  ann = applicant("ann", ["a", "b", "c"], essay: 70)
+  var offered = ann.choices.map(id => program(id, 1, essay: 1, bonus: Int.max_value()))
   offered[0].minimum_results["math"] = 1
   offered[1].first_choice_bonus = 1
   expect scores_of(ann, offered) == [none, 71, 70]
 }
 
 test "of one choice's mistakes, the one at the earlier weight is reported" {
-  law = program("law", 1, 2, 2)
+  law = program("law", 1, math: 2, essay: 2)
   ann = Applicant { id: "ann", results: Map.of_pairs([("math", max_score)]), choices: ["law"] }
   bo = Applicant { id: "bo", results: Map.of_pairs([("essay", max_score)]), choices: ["law"] }
   expect Round([law], [ann]) fails :score_too_large("ann", "law")
@@ -132,13 +136,17 @@ test "of one choice's mistakes, the one at the earlier weight is reported" {
 }
 
 test "a missing result is reported before a bonus that's too large" {
-  law = with_bonus(program("law", 1, 1, 1), 1)
+  law = program("law", 1, math: 1, essay: 1, bonus: 1)
   ann = Applicant { id: "ann", results: Map.of_pairs([("math", max_score)]), choices: ["law"] }
   expect Round([law], [ann]) fails :missing_result("ann", "law", "essay")
 }
 
 test "with no result for a minimum, a missing weighted result is reported, and not the sum" {
-  law = Program { ..program("law", 1, 2, 2), minimum_results: Map.of_pairs([("oral", 0)]) }
+  law = Program {
+    ..program("law", 1, math: 2, essay: 2),
+    minimum_results: Map.of_pairs([("oral", 0)]),
+  }
+
   ann = Applicant { id: "ann", results: Map.of_pairs([("math", max_score)]), choices: ["law"] }
   expect Round([law], [ann]) fails :missing_result("ann", "law", "essay")
 }
