@@ -1,5 +1,4 @@
 import random
-import ./input { Program }
 import ./samples { applicant, crowded_round, program, tied_round }
 
 test "the tied applicants gain, and so does the one that they would have pushed out" {
@@ -17,7 +16,7 @@ test "without a tie, the policies agree" {
 }
 
 test "someone who's below a minimum result joins no tie, so nobody gains" {
-  law = Program { ..program("law", 1, essay: 1), minimum_results: Map.of_pairs([("math", 50)]) }
+  law = program("law", 1, essay: 1, minimum_results: [("math", 50)])
   rivals = [
     applicant("ann", ["law"], math: 50, essay: 70),
     applicant("bo", ["law"], math: 49, essay: 70),

@@ -1,6 +1,5 @@
 import ./comparison { compare }
-import ./input { Applicant }
-import ./samples { applicant, program }
+import ./samples { applicant, missed_essay_round, program }
 
 fn statuses(round: Round, ties: Policy) -> List<List<Status>> {
   explain(round, ties).applicants.map(reasons => reasons.choices.map(reason => reason.status))
@@ -11,14 +10,7 @@ fn cutoffs(round: Round, ties: Policy) -> List<Whole> {
 }
 
 test "an absence makes a choice ineligible, and the next one keeps its number" {
-  ann = Applicant {
-    id: "ann",
-    results: Map.of_pairs([("math", 80)]),
-    choices: ["law", "physics"],
-    absent: ["essay"],
-  }
-
-  round = Round([program("law", 1, essay: 2), program("physics", 1, math: 1)], [ann])
+  round = missed_essay_round()
   unmet = [Unmet { exam: "essay", result: none, minimum: 0 }]
   expect explain(round, each(Policy.all)).applicants[0].choices == [
     Reason { program: "law", choice: 1, score: none, cutoff: 0, status: :ineligible, unmet },
@@ -27,14 +19,15 @@ test "an absence makes a choice ineligible, and the next one keeps its number" {
 }
 
 test "a failed exam makes a choice ineligible, however high its score would be" {
-  law = Program { ..program("law", 1, essay: 1), minimum_results: Map.of_pairs([("english", 50)]) }
-  rivals: List<(Text, Whole, Whole)> = [("ann", 70, 50), ("bo", 70, 49), ("cy", 99, 10)]
-  round = Round([law], rivals.map(((id, essay, english)) => Applicant {
-    id,
-    results: Map.of_pairs([("essay", essay), ("english", english)]),
-    choices: ["law"],
-  }))
-
+  law = program("law", 1, essay: 1, minimum_results: [("english", 50)])
+  round = Round(
+    [law],
+    [
+      applicant("ann", ["law"], math: none, essay: 70, other_results: [("english", 50)]),
+      applicant("bo", ["law"], math: none, essay: 70, other_results: [("english", 49)]),
+      applicant("cy", ["law"], math: none, essay: 99, other_results: [("english", 10)]),
+    ],
+  )
   ties = each(Policy.all)
   expect statuses(round, ties) == [[:offered], [:ineligible], [:ineligible]]
   expect cutoffs(round, ties) == [0] and compare(round).gains.is_empty()
@@ -43,7 +36,7 @@ test "a failed exam makes a choice ineligible, however high its score would be" 
 }
 
 test "one point below the minimum score isn't a rejected tie, though places are empty" {
-  art = Program { ..program("art", 3, essay: 1), minimum_score: 60 }
+  art = program("art", 3, essay: 1, minimum_score: 60)
   round = Round([art], [applicant("ann", ["art"], essay: 60), applicant("bo", ["art"], essay: 59)])
   ties = each(Policy.all)
   expect statuses(round, ties) == [[:offered], [:below_minimum_score]]
@@ -53,7 +46,7 @@ test "one point below the minimum score isn't a rejected tie, though places are 
 // Bo and Cy tie for the second place in law.
 fn law_and_art() -> Round {
   Round(
-    [Program { ..program("law", 2, essay: 1), minimum_score: 50 }, program("art", 1, essay: 1)],
+    [program("law", 2, essay: 1, minimum_score: 50), program("art", 1, essay: 1)],
     [
       applicant("ann", ["law", "art"], essay: 90),
       applicant("bo", ["law", "art"], essay: 80),
@@ -100,15 +93,8 @@ test "a tie at a full program is just below the cutoff" {
 }
 
 test "a choice that wasn't needed still lists its unmet exams" {
-  minimum_results: Map<Text, Whole> = Map.of_pairs([("math", 40), ("interview", 0)])
-  law = Program { ..program("law", 1, math: 1), minimum_results }
-  ann = Applicant {
-    id: "ann",
-    results: Map.of_pairs([("math", 30)]),
-    choices: ["art", "law"],
-    absent: ["essay", "interview"],
-  }
-
+  law = program("law", 1, math: 1, minimum_results: [("math", 40), ("interview", 0)])
+  ann = applicant("ann", ["art", "law"], math: 30, essay: none, absent: ["essay", "interview"])
   unmet = [
     Unmet { exam: "interview", result: none, minimum: 0 },
     Unmet { exam: "math", result: 30, minimum: 40 },

@@ -1,6 +1,5 @@
 import random
-import ./input { Applicant, Program }
-import ./samples { applicant, crowded_round, program, tied_round }
+import ./samples { applicant, crowded_round, missed_essay_round, program, tied_round }
 
 test "rejecting a tie leaves a place empty, and it isn't offered to a lower score" {
   outcome = place(tied_round(), :reject)
@@ -57,7 +56,7 @@ test "a cutoff only counts those who were turned away, even with a score of 0" {
 }
 
 test "a minimum score holds even if places stay empty" {
-  art = Program { ..program("art", 3, essay: 1), minimum_score: 60 }
+  art = program("art", 3, essay: 1, minimum_score: 60)
   round = Round([art], [applicant("ann", ["art"], essay: 60), applicant("bo", ["art"], essay: 59)])
   outcome = place(round, each(Policy.all))
   listed = outcome.programs[0]
@@ -67,27 +66,19 @@ test "a minimum score holds even if places stay empty" {
 
 test "a minimum score is published even if nobody applies, or nobody could reach it" {
   minimum_score: Whole = each(60, Int.max_value())
-  round = Round([Program { ..program("art", 3, essay: 1), minimum_score }], [])
+  round = Round([program("art", 3, essay: 1, minimum_score: minimum_score)], [])
   expect place(round, each(Policy.all)).programs[0].cutoff == minimum_score
 }
 
 test "an applicant who missed an exam goes on down their list" {
-  ann = Applicant {
-    id: "ann",
-    results: Map.of_pairs([("math", 80)]),
-    choices: ["law", "physics"],
-    absent: ["essay"],
-  }
-
-  round = Round([program("law", 1, essay: 2), program("physics", 1, math: 1)], [ann])
-  outcome = place(round, each(Policy.all))
+  outcome = place(missed_essay_round(), each(Policy.all))
   expect outcome.placements[0].offer == Offer { program: "physics", choice: 2, score: 80 }
   expect outcome.programs[0].cutoff == 0 and outcome.programs[0].empty_places == 1
 }
 
 test "an ineligible first choice doesn't cost a bonus, and so hand the place to someone else" {
-  law = Program { ..program("law", 1, essay: 1), minimum_results: Map.of_pairs([("math", 50)]) }
-  art = Program { ..program("art", 1, essay: 1), first_choice_bonus: 5 }
+  law = program("law", 1, essay: 1, minimum_results: [("math", 50)])
+  art = program("art", 1, essay: 1, bonus: 5)
   ann = applicant("ann", each(["law", "art"], ["art"]), math: 49, essay: 70)
   outcome = place(Round([law, art], [ann, applicant("bo", ["art"], essay: 68)]), each(Policy.all))
   expect outcome.placements.map(placed => placed.offer)

@@ -1,13 +1,14 @@
-import ./samples { strict_law }
+import ./samples { applicant, strict_law }
 
 test "every needed exam that was missed or failed is unmet, and no other" {
-  ann = Applicant {
-    id: "ann",
-    results: Map.of_pairs([("english", 49), ("interview", 0)]),
-    choices: ["law"],
+  ann = applicant(
+    "ann",
+    ["law"],
+    math: none,
+    essay: none,
+    other_results: [("english", 49), ("interview", 0)],
     absent: ["music", "essay", "art", "essay"],
-  }
-
+  )
   expect unmet_exams(ann, strict_law()) == [
     Unmet { exam: "english", result: 49, minimum: 50 },
     Unmet { exam: "essay", result: none, minimum: 0 },
@@ -19,6 +20,6 @@ test "unmet exams are listed once each, by code point" {
   names: List<Text> = ["", "Z", "a", "a10", "a9", "z", "é", "ｚ", "😀"]
   ones = Map.of(names.reversed(), name => (name, Whole(1)))
   program = Program { id: "law", capacity: 1, weights: ones, minimum_results: each(ones, Map()) }
-  ann = Applicant { id: "ann", results: Map(), choices: ["law"], absent: names }
+  ann = applicant("ann", ["law"], math: none, essay: none, absent: names)
   expect unmet_exams(ann, program).map(unmet => unmet.exam) == names
 }

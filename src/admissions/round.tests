@@ -34,7 +34,7 @@ test "a choice has to name a program, and only once" {
 }
 
 test "a missing result only matters at a chosen program that weights it" {
-  ann = Applicant { id: "ann", results: Map.of_pairs([("essay", 50)]), choices: ["law"] }
+  ann = applicant("ann", ["law"], math: none, essay: 50)
   expect Round(programs, [ann]).market.applications[0][0].score == 100
   expect Round(programs, [Applicant { ..ann, choices: ["law", "physics"] }]) fails :missing_result(
     "ann",
@@ -44,23 +44,13 @@ test "a missing result only matters at a chosen program that weights it" {
 }
 
 test "an ineligible choice keeps its position, and a repeated absence counts once" {
-  ann = Applicant {
-    id: "ann",
-    results: Map.of_pairs([("essay", 50)]),
-    choices: ["physics", "law"],
-    absent: ["math", "math"],
-  }
-
+  ann = applicant("ann", ["physics", "law"], math: none, essay: 50, absent: ["math", "math"])
   expect Round(programs, [ann]).market.applications[0]
     == [Application { program: 0, score: none }, Application { program: 1, score: 100 }]
 }
 
 test "nobody can be absent from an exam that they have a result for, even if nothing needs it" {
-  ann = Applicant {
-    ..applicant("ann", each(["law"], []), math: 80, essay: 50),
-    absent: ["art", "math"],
-  }
-
+  ann = applicant("ann", each(["law"], []), math: 80, essay: 50, absent: ["art", "math"])
   expect Round(programs, [ann]) fails :absent_with_result("ann", "math")
 }
 
@@ -80,7 +70,7 @@ test "of several mistakes, the first is reported" {
 }
 
 test "of an applicant's mistakes, the one at their higher choice is reported" {
-  ann = Applicant { id: "ann", results: Map(), choices: ["law", each("art", "law")] }
+  ann = applicant("ann", ["law", each("art", "law")], math: none, essay: none)
   expect Round(programs, [ann]) fails :missing_result("ann", "law", "essay")
 }
 
@@ -88,8 +78,8 @@ test "an odd round is accepted if it has no mistake" {
   // Ids are compared exactly, and a program's id may be an applicant's too.
   odd_programs = [program("", 0), program("law", 1, math: 1), program("Law", 1, essay: 1)]
   odd_applicants = [
-    Applicant { id: "", results: Map(), choices: [""] },
-    Applicant { id: " ", results: Map(), choices: [] },
+    applicant("", [""], math: none, essay: none),
+    applicant(" ", [], math: none, essay: none),
     applicant("law", ["law", "Law", ""], math: max_score, essay: max_score),
     applicant("Law", ["Law"], math: Int.max_value()),
   ]

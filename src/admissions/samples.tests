@@ -54,6 +54,14 @@ pub fn strict_law() -> Program {
   }
 }
 
+// Ann missed the essay, which law needs and physics doesn't.
+pub fn missed_essay_round() -> Round {
+  Round(
+    [program("law", 1, essay: 2), program("physics", 1, math: 1)],
+    [applicant("ann", ["law", "physics"], math: 80, essay: none, absent: ["essay"])],
+  )
+}
+
 // Bo and Cy have different results, but tie at 260 for the second place in physics. If they're
 // rejected there, Cy takes the one place in law from Di.
 pub fn tied_round() -> Round {

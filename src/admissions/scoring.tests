@@ -1,5 +1,5 @@
 import ./round { Round }
-import ./samples { applicant, program, strict_law }
+import ./samples { Exams, applicant, program, strict_law }
 
 fn by_exam(math: Whole, essay: Whole) -> ByExam { Map.of_pairs([("math", math), ("essay", essay)]) }
 
@@ -33,8 +33,8 @@ test "a score that doesn't fit is refused" {
   )
 }
 
-fn score_at_law(results: List<(Text, Whole)>, absent: List<Text> = []) -> Score? {
-  ann = Applicant { id: "ann", results: Map.of_pairs(results), choices: ["law"], absent }
+fn score_at_law(results: Exams, absent: List<Text> = []) -> Score? {
+  ann = applicant("ann", ["law"], math: none, essay: none, other_results: results, absent: absent)
   score_choice(ann, Set.of(absent), strict_law(), is_first: true)
 }
 
@@ -99,11 +99,7 @@ test "a first choice that has no bonus, no places or too high a minimum score is
 }
 
 test "the bonus passes over ineligible choices, and doesn't help to reach a minimum result" {
-  ann = Applicant {
-    ..applicant("ann", ["a", "b", "c", "d"], math: 49, essay: 70),
-    absent: ["oral"],
-  }
-
+  ann = applicant("ann", ["a", "b", "c", "d"], math: 49, essay: 70, absent: ["oral"])
   var offered = ann.choices.map(id => program(id, 1, essay: 1, bonus: 5))
   offered[0].minimum_results["math"] = 50
   offered[1].weights["oral"] = 1
@@ -129,24 +125,21 @@ test "a bonus that nobody is due can't be too large" {
 
 test "of one choice's mistakes, the one at the earlier weight is reported" {
   law = program("law", 1, math: 2, essay: 2)
-  ann = Applicant { id: "ann", results: Map.of_pairs([("math", max_score)]), choices: ["law"] }
-  bo = Applicant { id: "bo", results: Map.of_pairs([("essay", max_score)]), choices: ["law"] }
+  ann = applicant("ann", ["law"], math: max_score, essay: none)
+  bo = applicant("bo", ["law"], math: none, essay: max_score)
   expect Round([law], [ann]) fails :score_too_large("ann", "law")
   expect Round([law], [bo]) fails :missing_result("bo", "law", "math")
 }
 
 test "a missing result is reported before a bonus that's too large" {
   law = program("law", 1, math: 1, essay: 1, bonus: 1)
-  ann = Applicant { id: "ann", results: Map.of_pairs([("math", max_score)]), choices: ["law"] }
+  ann = applicant("ann", ["law"], math: max_score, essay: none)
   expect Round([law], [ann]) fails :missing_result("ann", "law", "essay")
 }
 
 test "with no result for a minimum, a missing weighted result is reported, and not the sum" {
-  law = Program {
-    ..program("law", 1, math: 2, essay: 2),
-    minimum_results: Map.of_pairs([("oral", 0)]),
-  }
+  law = program("law", 1, math: 2, essay: 2, minimum_results: [("oral", 0)])
 
-  ann = Applicant { id: "ann", results: Map.of_pairs([("math", max_score)]), choices: ["law"] }
+  ann = applicant("ann", ["law"], math: max_score, essay: none)
   expect Round([law], [ann]) fails :missing_result("ann", "law", "essay")
 }
