@@ -1,59 +1,110 @@
 # Admission cutoffs with ties
 
-A library and a small command that find university admission cutoffs without a lottery. Each
-program weights the exams in its own way, and each applicant ranks some programs. Cutoffs rise as
-applicants move down their lists. When a group of equal scores only partly fits, the policy decides:
+This is a library and a small command for a university that has promised never to separate
+applicants with equal scores by lottery. You give it a *round*: each program's places and exam
+weights, and each applicant's results and ranked choices. It finds each program's *cutoff*, which is
+the lowest score that gets in, and offers everyone their highest choice whose cutoff they meet.
+
+When a group of equal scores only partly fits in a program, the policy that you choose decides:
 
 - `reject` turns the whole group away, even if that leaves places empty.
 - `admit` takes the whole group, even if that exceeds the capacity.
 
+The library's rules are [proved](#whats-proved), and the command around it is
+[only tested](#whats-only-tested).
+
+## An example
+
+[examples/round.json](examples/round.json) has two programs and four applicants.
+
+```json
+{
+  "programs": [
+    {"id": "physics", "capacity": 2, "weights": {"math": 3, "essay": 1}},
+    {"id": "law", "capacity": 1, "weights": {"math": 1, "essay": 2}}
+  ],
+  "applicants": [
+    {"id": "ann", "results": {"math": 90, "essay": 60}, "choices": ["physics", "law"]},
+    {"id": "bo", "results": {"math": 70, "essay": 50}, "choices": ["physics", "law"]},
+    {"id": "cy", "results": {"math": 60, "essay": 80}, "choices": ["physics", "law"]},
+    {"id": "di", "results": {"math": 50, "essay": 70}, "choices": ["law", "physics"]}
+  ]
+}
+```
+
+A score is the sum of a program's weights times an applicant's results. At physics, ann scores
+3 × 90 + 60 = 330, and bo and cy both score 260, so they tie for its second place. To place the
+round, run `stet build` in this folder, and then:
+
+```console
+$ tmp/main place examples/round.json --ties reject
+{
+  "ties": "reject",
+  "programs": [
+    {
+      "program": "physics",
+      "capacity": 2,
+      "cutoff": 261,
+      "lowest_admitted": 330,
+      "admitted": 1,
+      "empty_places": 1,
+      "over_capacity": 0
+    },
+    {
+      "program": "law",
+      "capacity": 1,
+      "cutoff": 191,
+      "lowest_admitted": 220,
+      "admitted": 1,
+      "empty_places": 0,
+      "over_capacity": 0
+    }
+  ],
+  "placements": [
+    {
+      "applicant": "ann",
+      "offer": {
+        "program": "physics",
+        "choice": 1,
+        "score": 330
+      }
+    },
+    {
+      "applicant": "bo",
+      "offer": null
+    },
+    {
+      "applicant": "cy",
+      "offer": {
+        "program": "law",
+        "choice": 2,
+        "score": 220
+      }
+    },
+    {
+      "applicant": "di",
+      "offer": null
+    }
+  ]
+}
+```
+
+Physics has no room for both bo and cy, so it rejects both. Its cutoff is 261, one point above their
+score, and it admits only ann and leaves a place empty. At law, cy scores 220, di 190 and bo 170, so
+cy takes the only place as a second choice, and bo and di get no offer.
+
+With `--ties admit`, physics takes ann, bo and cy, which is one over its capacity, and di gets law.
+
 ## The command
 
-    stet build
     tmp/main place examples/round.json --ties reject
     tmp/main compare examples/round.json
     tmp/main explain examples/round.json --ties reject --applicant bo
 
-The input is JSON, from a file or from standard input (`-`). Every number is whole and at least 0,
-and the favorite choice comes first. [examples/round.json](examples/round.json) has a tie in it.
+Each command reads a round as JSON, from a file or from standard input (`-`). Every number in it is
+whole and at least 0, and an applicant's favorite choice comes first.
 
-```json
-{
-  "programs": [{"id": "physics", "capacity": 2, "weights": {"math": 3, "essay": 1}}],
-  "applicants": [{"id": "ann", "results": {"math": 90, "essay": 60}, "choices": ["physics"]}]
-}
-```
-
-Three more fields set entry requirements. Each may be left out, but can't be null.
-
-| Field | Example | Meaning |
-|-|-|-|
-| A program's `minimum_score` | `60` | Its cutoff is never lower, even if places stay empty. The default is 0 |
-| A program's `minimum_results` | `{"english": 50, "interview": 0}` | The lowest passing result for each exam, weighted or not. 0 means that it must be sat |
-| An applicant's `absent` | `["essay"]` | The exams that they didn't sit. A repeat counts once |
-
-A program *needs* the exams that it weights above 0 or names in `minimum_results`. A choice is
-*ineligible* if the applicant was absent from a needed exam, or is below its minimum result. It then
-has no score, joins no tie and moves no cutoff, and their other choices keep their numbers. The
-round is refused if a needed exam is in neither `results` nor `absent`, even if that choice is
-ineligible anyway, since a lost result or a misspelled exam could cost someone a place unnoticed.
-It's also refused if any exam is in both, even one that no program needs, or if the JSON has a field
-that isn't described here.
-
-A program can also have a `first_choice_bonus`, such as `5`. It's 0 if it's left out, and can't be
-null. It's added once to the weighted sum of each applicant who puts that program first, and never
-to an exam's result. That total is their score there for every purpose, including `minimum_score`
-and the limit on a score. Someone whose score is too low for their first choice takes no bonus on to
-the next. But an ineligible choice mustn't change anyone else's place, so *first* means their
-highest eligible choice, which may not be choice 1. So failing an exam that choice 1 needs can earn
-someone a bonus, and a place, at choice 2.
-
-**Two warnings.**
-
-- A program without weights scores everyone 0, so it ties everyone. If it's oversubscribed, it takes
-  them all under `admit`, and nobody under `reject`. A bonus only splits them into two tied groups.
-- Scores are printed as exact numbers. Reading scores above 2^53 as floats, as JavaScript does,
-  rounds them, and could show a rejected applicant as meeting the cutoff.
+### What it prints
 
 All three commands print JSON, with programs and applicants in the input's order.
 
@@ -76,13 +127,59 @@ All three commands print JSON, with programs and applicants in the input's order
   - `unmet`, whatever the status: each needed `exam` that they missed or failed, with their `result`
     (null if absent) and its `minimum` (0 if none is set), ordered by the code points of its name.
 
-It exits with 1 if the round has a mistake, and then prints only the first one, on standard error.
+Two of the terms above, *ineligible* and *needed*, come from the entry requirements below.
+
+### Two warnings
+
+- A program without weights scores everyone 0, so it ties everyone. If it's oversubscribed, it takes
+  them all under `admit`, and nobody under `reject`. A bonus only splits them into two tied groups.
+- Scores are printed as exact numbers. Reading scores above 2^53 as floats, as JavaScript does,
+  rounds them, and could show a rejected applicant as meeting the cutoff.
+
+### Entry requirements
+
+Three more fields set entry requirements. Each may be left out, but can't be null.
+
+| Field | Example | Meaning |
+|-|-|-|
+| A program's `minimum_score` | `60` | Its cutoff is never lower, even if places stay empty. The default is 0 |
+| A program's `minimum_results` | `{"english": 50, "interview": 0}` | The lowest passing result for each exam, weighted or not. 0 means that it must be sat |
+| An applicant's `absent` | `["essay"]` | The exams that they didn't sit. A repeat counts once |
+
+A program *needs* the exams that it weights above 0 or names in `minimum_results`. A choice is
+*ineligible* if the applicant was absent from a needed exam, or is below its minimum result. It then
+has no score, joins no tie and moves no cutoff, and their other choices keep their numbers.
+
+### The first-choice bonus
+
+A program can also have a `first_choice_bonus`, such as `5`. It's 0 if it's left out, and can't be
+null. It's added once to the weighted sum of each applicant who puts that program first, and never
+to an exam's result. That total is their score there for every purpose, including `minimum_score`
+and the limit on a score. Someone whose score is too low for their first choice takes no bonus on to
+the next. But an ineligible choice mustn't change anyone else's place, so *first* means their
+highest eligible choice, which may not be choice 1. So failing an exam that choice 1 needs can earn
+someone a bonus, and a place, at choice 2.
+
+### When it fails
+
+It exits with 1 if it refuses the round, and then prints only the first mistake, on standard error.
+It refuses a round for any of these mistakes:
+
+- The file isn't JSON in UTF-8, or a field is missing, unknown or repeated, or has a bad value.
+- An id is used twice, or a choice is repeated or names no program.
+- A needed exam is in neither `results` nor `absent`. That holds even if the choice is ineligible
+  anyway, since a lost result or a misspelled exam could cost someone a place unnoticed.
+- An exam is in both `results` and `absent`, even one that no program needs.
+- An eligible choice scores above 9,223,372,036,854,775,806.
+
 For a bad value in `results`, `weights` or `minimum_results`, or an exam that's named twice there,
 it names the exam, as in `"applicants[0].results.essay, line 7": must be a whole number`. For a
 file that isn't UTF-8, it gives the line and column of the first bad byte, both counted from 1.
 
 It exits with 2 for a wrong option, an unreadable file or an unknown `--applicant`, and with 3 if
 its answer or its help was lost.
+
+### Time and memory
 
 A million applicants with ten choices each, among 10,000 programs, took under 10 s and 1.5 GB
 to place or compare, or to explain one person. Explaining everyone took 10 to 20 s and up to 6.5 GB,
@@ -195,15 +292,17 @@ returns. They rely on the claims of Stet's standard library, and say nothing abo
 
 ## What's only tested
 
-- All of the command: its options and exit codes, reading and writing JSON, and that it prints what
-  the library returned and doesn't crash. It's only proved never to print through the Console, which
+Tests check these statements on some inputs, but no proof covers them.
+
+- The command reads its options and its JSON as described, prints what the library returned, exits
+  with the right code and doesn't crash. It's only proved never to print through the Console, which
   couldn't report a lost write.
-- That another project can add the library, call it and be released, with any one call or all.
-- That a site that reads a round as shown above accepts and refuses the same ones as the command.
-- The wording of a refusal, and that it's about the first of several mistakes.
-- That sorting exams by name puts them in the order of their code points.
-- That the order of the programs and applicants changes nobody's place.
-- That large rounds finish. The time and memory above were measured by hand.
+- Another project can add the library, call it and be released, with any one call or all.
+- A site that reads a round as shown above accepts and refuses the same ones as the command.
+- A refusal is worded as described, and is about the first of several mistakes.
+- Sorting exams by name puts them in the order of their code points.
+- The order of the programs and applicants changes nobody's place.
+- Large rounds finish. The time and memory above were measured by hand.
 
 That no result, weight, minimum, bonus or capacity is negative is checked at run time. The command
 refuses such a file. The library's types can't hold such a number, so a caller that builds one
@@ -211,4 +310,6 @@ panics.
 
 The tests also compare the cutoffs with two slow models, and test/large.py checks the built
 program's whole output on rounds of 50,000 applicants or exams. [NOTES.md](NOTES.md) has the
-decisions that the spec left open.
+rules that must always hold, and the decisions that the spec left open.
+
+To check all of this, run `stet prove --thorough` and then `stet test --thorough --scripts`.
