@@ -35,6 +35,8 @@ pub fn scored_choices(
     program = positions.get(id) else fail :unknown_program(applicant.id, id)
     if not chosen.add(program) { fail :repeated_choice(applicant.id, id) }
     prove not applicant.choices[..rank].has(id)
+
+    // This choice is their first just if it's eligible and no higher one was.
     prove is_eligible_for(applicant, programs, id) == is_eligible(applicant, programs[program])
     prove puts_first(applicant, programs, id)
       == (not has_eligible_choice and is_eligible(applicant, programs[program]))

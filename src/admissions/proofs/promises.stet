@@ -77,6 +77,8 @@ proof fn next_group_overflows(
   // The lower cutoffs can't fit, and no other program has gained anyone.
   prove not is_feasible(round.market, ties, lower)
   prove not is_within_capacity(later, ties, program, round.market.capacities[program])
+
+  // This program has gained at most the group, so the group is what overflows it.
   prove admitted(later, program) <= admitted(seats, program) + group
 }
 
